@@ -114,7 +114,7 @@ pub table Scene | event: Event | cue: Cue | gains: List<Thing> | loses: List<Thi
   key_wished        | :well      | :lacks(:door_key) | [:door_key]           | []                            | :cheerful
   frog_wished       | :well      | :has(:coin)       | [:frog]               | [:coin]                       | :cross
   hauled_out        | :well      | :has(:balloon)    | [:coin]               | []                            | :cheerful
-  fallen_in         | :well      | :otherwise        | [:wet]                | []                            | :scared
+  fallen_in         | :well      | :otherwise        | [:wet]                | [:hat]                        | :scared
 
   cat_airlifted     | :cat       | :has(:balloon)    | [:cat, :medal]        | []                            | :cheerful
   cat_lured         | :cat       | :has(:sausage)    | [:cat]                | [:sausage]                    | :cheerful

@@ -43,7 +43,7 @@ pub fn neighbor(cell: Cell, direction: Direction) -> Cell? {
 
 pub type Trail { pub readonly cells: List<Cell> }
   // No panel is visited twice.
-  claim @cells.all_distinct(cell => cell)
+  claim @cells.all_distinct(cell => cell) and @cells.size <= cell_count
   // Each step crosses an edge that the two panels share.
   claim every at in 1..@cells.size { share_an_edge(@cells[at - 1], @cells[at]) }
 
@@ -77,6 +77,7 @@ pub fn Trail.then(self, cell: Cell) -> Trail? {
   claim if result is some(longer) { longer.cells == @cells + [cell] }
 
   if not @can_step_to(cell) { return none }
+  proof pigeonhole(@cells + [cell], other => other, all_cells)
   Trail { cells: (copy @cells) + [cell] }
 }
 
@@ -84,6 +85,20 @@ pub fn Trail.first(self, count: Size) -> Trail {
   claim result.cells == @cells[..min(count, @cells.size)]
 
   Trail { cells: @cells[..min(count, @cells.size)] }
+}
+
+pub fn Trail.begins_with(self, start: Trail) -> Bool {
+  start.cells.size <= @cells.size and @cells[..start.cells.size] == start.cells
+}
+
+// How many panels two trails visit together before they part.
+pub fn Trail.shared_start(self, other: Trail) -> Size {
+  shorter = min(@cells.size, other.cells.size)
+  for at in 0..shorter {
+    if @cells[at] != other.cells[at] { return at }
+  }
+
+  shorter
 }
 
 pub fn Trail.reversed(self) -> Trail {

@@ -1,0 +1,80 @@
+// The endings that an issue advertises, and the ways to reach them.
+import ./endings { Ending }
+import ./issue { Issue }
+import ./tours { all_tours }
+import ./trail { Cell, Trail, cell_count }
+
+data Trial { tour: Trail, ending: Ending }
+
+pub type Margin { pub readonly issue: Issue, trials: List<Trial> }
+  // Each trial is a finished trail, with the ending that this issue gives it.
+  claim every trial in @trials { @issue.ending(trial.tour) == trial.ending }
+  // Every finished trail has been tried.
+  claim every tour: Trail {
+    if tour.cells.size == cell_count {
+      any trial in @trials { trial.tour == tour }
+    }
+  }
+
+pub fn Margin.new(issue: Issue) -> Margin {
+  claim result.issue == issue
+
+  candidates = all_tours()
+  trials = candidates.map(tour => Trial {
+    tour,
+    ending: issue.ending(tour) else panic("a tour is finished"),
+  })
+
+  prove every at, tour in candidates { trials[at].tour == tour }
+  Margin { issue, trials }
+}
+
+// The finished trails that begin with `start` and reach this ending.
+pub fn Margin.ways_to(self, ending: Ending, start: Trail) -> List<Trail> {
+  claim every tour: Trail {
+    result.has(tour) == (tour.begins_with(start) and @issue.ending(tour) == ending)
+  }
+
+  @trials
+    .filter(trial => trial.ending == ending and trial.tour.begins_with(start))
+    .map(trial => trial.tour)
+}
+
+// The endings that someone who has drawn `start` can still get.
+pub fn Margin.within_reach(self, start: Trail) -> List<Ending> {
+  claim every ending: Ending {
+    result.has(ending)
+      == any tour: Trail { tour.begins_with(start) and @issue.ending(tour) == ending }
+  }
+
+  Ending.all.filter(
+    ending => @trials.any(trial => trial.ending == ending and trial.tour.begins_with(start))
+  )
+}
+
+pub fn Margin.advertised(self) -> List<Ending> {
+  // Each comes from a finished trail that has been tried.
+  claim every ending in result {
+    any trial in @trials { trial.ending == ending }
+  }
+
+  // Nobody hunts for an ending that can't be had, or gets one that wasn't pictured.
+  claim every ending: Ending {
+    result.has(ending) == any tour: Trail { @issue.ending(tour) == ending }
+  }
+
+  @within_reach(Trail())
+}
+
+// The next move toward an ending. To back up is to keep only that many panels.
+pub type Hint = step_to(Cell) | back_up(keep: Size) | arrived
+
+// With no ending to hunt, any way of finishing will do.
+pub fn Margin.hint(self, drawn: Trail, hunted: Ending?) -> Hint? {
+  candidates =
+    @trials.filter(trial => hunted is none or hunted == trial.ending).map(trial => trial.tour)
+  closest = try candidates.max_by(tour => tour.shared_start(drawn))
+  shared = closest.shared_start(drawn)
+  if shared < drawn.cells.size { return :back_up(shared) }
+  if drawn.is_finished() { :arrived } else { :step_to(closest.cells[shared]) }
+}

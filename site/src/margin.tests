@@ -1,0 +1,44 @@
+import ./issue { IssueNumber }
+
+fn trail_of(code: Str) -> Trail { Trail.from_code(code) else panic("{code} isn't a trail") }
+
+test "the first issue advertises every ending" {
+  expect Margin(Issue(1)).advertised() == Ending.all
+}
+
+test "every issue has endings enough to hunt" {
+  set_time_limit(120s)
+  for number in 1..=issue.last_issue { expect Margin(Issue(number)).advertised().size >= 8 }
+}
+
+test "a trail that has cut off a corner can reach no ending" {
+  margin = Margin(Issue(1))
+  expect margin.within_reach(trail_of("1548")).is_empty()
+  expect margin.hint(trail_of("1548"), none) == :back_up(2)
+}
+
+test "following the hints from anywhere reaches the hunted ending" (
+  number: IssueNumber,
+  hunted: Ending,
+  wandering: List<Cell>,
+) {
+  margin = Margin(Issue(number))
+  var drawn = Trail()
+  for cell in wandering { drawn = drawn.then(cell) else continue }
+  if not margin.advertised().has(hunted) {
+    expect margin.hint(drawn, hunted) is none
+    return
+  }
+
+  if margin.hint(drawn, hunted) is some(:back_up(keep)) {
+    // A hint takes back no more than it has to.
+    expect not margin.within_reach(drawn.first(keep + 1)).has(hunted)
+    drawn = drawn.first(keep)
+  }
+
+  while margin.hint(drawn, hunted) is some(:step_to(cell)) {
+    drawn = drawn.then(cell) else panic("the hint broke a rule")
+  }
+
+  expect margin.hint(drawn, hunted) == :arrived and margin.issue.ending(drawn) == hunted
+}
