@@ -2,15 +2,17 @@
 import browser
 import math
 import ./art/art { Art, panel_height, panel_width }
-import ./art/frame { captioned, wash }
+import ./art/panels { read_panel, unread_panel }
 import ./painter { Medium, paint }
 import ./rules/script { Event }
+import ./rules/story { Panel }
 
-pub type Subject = unread(Event)
+pub type Subject = unread(Event) | read(Panel)
 
 fn Subject.art(self) -> Art {
   match self {
-    :unread(event) => captioned(wash(:sky, :white), event.title)
+    :unread(event) => unread_panel(event)
+    :read(panel) => read_panel(panel)
   }
 }
 

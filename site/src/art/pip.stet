@@ -1,7 +1,7 @@
 // Pip, with every belonging, injury and feeling that he has on show.
 import ../rules/hero { Hero, Thing }
 import ./animals { cat, dog, frog }
-import ./art { Art, Color, circle, group, line, nothing, oval, patch, shape, tube }
+import ./art { Art, Color, circle, group, line, nothing, oval, patch, shape }
 import ./figure { Pose, aura, body, drop, head, head_height, heart, star }
 import ./props
 

@@ -1,0 +1,35 @@
+// The picture for each panel. It's a function of the Panel alone, so it can't show anything that
+// comes later on the trail.
+import ../rules/captions { caption }
+import ../rules/script { Event }
+import ../rules/story { Panel }
+import ./art { Art }
+import ./frame { captioned, wash }
+import ./scenes/dog
+import ./scenes/drain
+import ./scenes/kiss
+import ./scenes/rain
+
+pub fn unread_panel(event: Event) -> Art {
+  picture = match event {
+    :rain => rain.unread()
+    :kiss => kiss.unread()
+    :dog => dog.unread()
+    :drain => drain.unread()
+    else => wash(:sky, :white)
+  }
+
+  captioned(picture, event.title, :white)
+}
+
+pub fn read_panel(panel: Panel) -> Art { captioned(picture_of(panel), caption(panel.scene)) }
+
+fn picture_of(panel: Panel) -> Art {
+  match panel.scene.event {
+    :rain => rain.picture(panel)
+    :kiss => kiss.picture(panel)
+    :dog => dog.picture(panel)
+    :drain => drain.picture(panel)
+    else => wash(:sky, :white)
+  }
+}
