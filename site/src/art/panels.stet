@@ -5,10 +5,14 @@ import ../rules/script { Event }
 import ../rules/story { Panel }
 import ./art { Art }
 import ./frame { captioned, wash }
+import ./scenes/banana
+import ./scenes/butcher
 import ./scenes/dog
 import ./scenes/drain
+import ./scenes/garden
 import ./scenes/kiss
 import ./scenes/rain
+import ./scenes/wind
 
 pub fn unread_panel(event: Event) -> Art {
   picture = match event {
@@ -16,6 +20,10 @@ pub fn unread_panel(event: Event) -> Art {
     :kiss => kiss.unread()
     :dog => dog.unread()
     :drain => drain.unread()
+    :butcher => butcher.unread()
+    :wind => wind.unread()
+    :banana => banana.unread()
+    :garden => garden.unread()
     else => wash(:sky, :white)
   }
 
@@ -30,6 +38,10 @@ fn picture_of(panel: Panel) -> Art {
     :kiss => kiss.picture(panel)
     :dog => dog.picture(panel)
     :drain => drain.picture(panel)
+    :butcher => butcher.picture(panel)
+    :wind => wind.picture(panel)
+    :banana => banana.picture(panel)
+    :garden => garden.picture(panel)
     else => wash(:sky, :white)
   }
 }
