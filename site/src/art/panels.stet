@@ -6,12 +6,16 @@ import ../rules/story { Panel }
 import ./art { Art }
 import ./frame { captioned, wash }
 import ./scenes/banana
+import ./scenes/bees
 import ./scenes/butcher
+import ./scenes/doctor
 import ./scenes/dog
 import ./scenes/drain
 import ./scenes/garden
 import ./scenes/kiss
+import ./scenes/piano
 import ./scenes/rain
+import ./scenes/well
 import ./scenes/wind
 
 pub fn unread_panel(event: Event) -> Art {
@@ -24,6 +28,10 @@ pub fn unread_panel(event: Event) -> Art {
     :wind => wind.unread()
     :banana => banana.unread()
     :garden => garden.unread()
+    :bees => bees.unread()
+    :doctor => doctor.unread()
+    :piano => piano.unread()
+    :well => well.unread()
     else => wash(:sky, :white)
   }
 
@@ -42,6 +50,10 @@ fn picture_of(panel: Panel) -> Art {
     :wind => wind.picture(panel)
     :banana => banana.picture(panel)
     :garden => garden.picture(panel)
+    :bees => bees.picture(panel)
+    :doctor => doctor.picture(panel)
+    :piano => piano.picture(panel)
+    :well => well.picture(panel)
     else => wash(:sky, :white)
   }
 }

@@ -11,6 +11,9 @@ pub data Staging {
   // How far he is above the floor, and how far he's turned about his middle, in degrees.
   lift: Int = 0,
   tilt: Int = 0,
+  // Where the dog and the frog wait, if they can't stay at his heels.
+  followers_x: Int? = none,
+
   // A face for the middle of the action, where that isn't the feeling that he leaves with.
   face: Feeling? = none,
   // Things of his that the scene draws somewhere else.
@@ -27,7 +30,7 @@ pub fn staged(take backdrop: Art, pip: Hero, staging: Staging) -> Art {
   group([
     backdrop,
     group(staging.behind),
-    followers(shown).at(staging.x, floor),
+    followers(shown).at(staging.followers_x else staging.x, floor),
     figure.hopping().at(staging.x, floor - waist - staging.lift),
     group(staging.front),
   ])
