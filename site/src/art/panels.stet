@@ -4,17 +4,21 @@ import ../rules/captions { caption }
 import ../rules/script { Event }
 import ../rules/story { Panel }
 import ./art { Art }
-import ./frame { captioned, wash }
+import ./frame { captioned }
 import ./scenes/banana
 import ./scenes/bees
 import ./scenes/butcher
+import ./scenes/cat
+import ./scenes/constable
 import ./scenes/doctor
 import ./scenes/dog
 import ./scenes/drain
 import ./scenes/garden
 import ./scenes/kiss
+import ./scenes/pedlar
 import ./scenes/piano
 import ./scenes/rain
+import ./scenes/thief
 import ./scenes/well
 import ./scenes/wind
 
@@ -32,7 +36,10 @@ pub fn unread_panel(event: Event) -> Art {
     :doctor => doctor.unread()
     :piano => piano.unread()
     :well => well.unread()
-    else => wash(:sky, :white)
+    :cat => cat.unread()
+    :thief => thief.unread()
+    :constable => constable.unread()
+    :pedlar => pedlar.unread()
   }
 
   captioned(picture, event.title, :white)
@@ -54,6 +61,9 @@ fn picture_of(panel: Panel) -> Art {
     :doctor => doctor.picture(panel)
     :piano => piano.picture(panel)
     :well => well.picture(panel)
-    else => wash(:sky, :white)
+    :cat => cat.picture(panel)
+    :thief => thief.picture(panel)
+    :constable => constable.picture(panel)
+    :pedlar => pedlar.picture(panel)
   }
 }

@@ -46,3 +46,8 @@ pub fn awning(color: Color) -> Art {
     )
   )
 }
+
+pub fn bunting() -> Art {
+  colors = [Color.red, Color.teal, Color.purple]
+  group(List.filled_by(12, at => shape("M{at * 20} 22h20v16l-10 12l-10 -12Z", colors[at % 3])))
+}
