@@ -1,7 +1,12 @@
 @import "stet/look";
 
-/* The build works out the page's colors from this one. `stet doc PAGE-PARTS.look` has the other settings, and the classes. */
-@palette { color: #2a5bd7 }
+@palette { color: #d02f2f; gray: warm }
 
-.board { display: grid; grid-template-columns: repeat(4, 1fr); gap: 12px }
+:root {
+  --ink: #241c2e;
+  --paper: #fdf6e3;
+  --red: #d02f2f;
+  --pencil: #4d7fb3;
+}
+
 .picture { display: block; width: 100% }

@@ -1,9 +1,5 @@
-import ./picture { Picture }
-import ./rules/issue { Issue }
-import ./rules/trail { all_cells }
+import ./board { Board }
 
 view Page() {
-  <main class="board">
-    for cell in all_cells { <Picture subject={:unread(Issue(1).event_at(cell))}/> }
-  </main>
+  <main class="light"><Board/></main>
 }

@@ -1,57 +1,45 @@
-// A canvas that shows one panel, and redraws when that changes.
+// A canvas that shows one subject, and redraws when that changes.
 import browser
 import math
 import ./art/art { Art, panel_height, panel_width }
-import ./art/panels { read_panel, unread_panel }
 import ./painter { Medium, paint }
-import ./rules/script { Event }
-import ./rules/story { Panel }
-
-pub type Subject = unread(Event) | read(Panel)
-
-fn Subject.art(self) -> Art {
-  match self {
-    :unread(event) => unread_panel(event)
-    :read(panel) => read_panel(panel)
-  }
-}
-
-fn Subject.medium(self) -> Medium {
-  if self is :unread(_) { :pencil } else { :ink }
-}
+import ./subject { Subject }
 
 const inking_ms = 550.0
 
 // `sharpness` is how many pixels the canvas has for each unit of the drawing.
 pub view Picture(subject: Subject, sharpness: Int = 2) {
-  var canvas: HTMLCanvasElement? = none
+  var pen: CanvasRenderingContext2D? = none
   var is_blank = true
 
   task redraw {
-    restart on subject, @canvas
+    restart on subject, @pen is none
 
-    pen = try_pen(@canvas) else return
-    pen.set_transform(sharpness, 0, 0, sharpness, 0, 0)
-    art = subject.art()
-    if not @is_blank and not Window.matches_media("(prefers-reduced-motion: reduce)") {
-      await ink_in(pen, art, subject.medium())
+    if @pen is some(pen) {
+      pen.set_transform(sharpness, 0, 0, sharpness, 0, 0)
+      await show(pen, subject, is_instant: replace(edit @is_blank, false))
     }
-
-    paint(pen, art, subject.medium())
-    @is_blank = false
   }
 
   <canvas
     class="picture"
-    width={panel_width * sharpness}
-    height={panel_height * sharpness}
+    width={subject.size().0 * sharpness}
+    height={subject.size().1 * sharpness}
     aria-hidden="true"
-    on.mount={@canvas = element}
+    on.mount={@pen = element.get_context("2d")}
   ></canvas>
 }
 
-fn try_pen(canvas: HTMLCanvasElement?) -> CanvasRenderingContext2D? {
-  (try canvas).get_context("2d")
+fn show(pen: CanvasRenderingContext2D, subject: Subject, is_instant: Bool = false) {
+  art = subject.art()
+  likes_motion = not Window.matches_media("(prefers-reduced-motion: reduce)")
+  if subject.is_inked_slowly() and likes_motion and not is_instant {
+    await ink_in(pen, art, subject.medium())
+  }
+
+  (width, height) = subject.size()
+  pen.clear_rect(0, 0, width, height)
+  paint(pen, art, subject.medium())
 }
 
 // Spreads a new picture over the old one, like a drop of ink.

@@ -1,0 +1,38 @@
+/* These sizes match art/thread.stet: a panel is 240 by 200, with 7 of gutter on every side. */
+.board {
+  position: relative;
+  display: grid;
+  grid-template: repeat(4, 1fr) / repeat(4, 1fr);
+  aspect-ratio: 254 / 214;
+  touch-action: none;
+  user-select: none;
+  -webkit-user-select: none;
+}
+
+.square {
+  position: relative;
+  width: 100%;
+  height: 100%;
+  min-height: 0;
+  background: none;
+  outline: none;
+  cursor: pointer;
+  -webkit-tap-highlight-color: transparent;
+}
+
+.square :global(canvas) {
+  position: absolute;
+  inset: calc(100% * 7 / 214) calc(100% * 7 / 254);
+  width: calc(100% * 240 / 254);
+  height: calc(100% * 200 / 214);
+  transition: box-shadow 150ms;
+}
+
+.square:hover :global(canvas) { box-shadow: 0 0 0 2px var(--pencil) }
+.square.open :global(canvas) { outline: 3px dashed var(--red) }
+.square.latest :global(canvas) { box-shadow: 0 0 0 4px var(--red) }
+.square:focus-visible :global(canvas) { outline: 3px solid var(--ink); outline-offset: 3px }
+
+.overlay { position: absolute; inset: 0; pointer-events: none }
+.pen-line { opacity: 0; transition: opacity 500ms }
+.pen-line.showing { opacity: 0.35; transition-duration: 100ms }

@@ -1,0 +1,115 @@
+// The sixteen panels, and drawing on them by pointer or by keyboard.
+import ./desk
+import ./picture { Picture }
+import ./rules/captions { caption }
+import ./rules/gestures { Spot, cells_crossed }
+import ./rules/trail { Cell, Direction, all_cells, neighbor, side }
+
+// The pointer that's drawing, and where it was last seen.
+data Stroke { pointer: Int, spot: Spot }
+
+var stroke: Stroke? = none
+
+// The keyboard is at the end of the trail, or here while there's no trail.
+var last_focused: Cell = 0
+live cursor = desk.drawn.cells.last() else @last_focused
+
+fn spot_of(event: PointerEvent) -> Spot {
+  Spot { x: F64(side) * event.x / event.width, y: F64(side) * event.y / event.height }
+}
+
+fn put_down(event: PointerEvent) {
+  is_second_finger = event.touch and @stroke is not none
+  if event.button != 0 or is_second_finger { return }
+  spot = spot_of(event)
+  cell = spot.cell() else return
+  desk.press(cell)
+  if not desk.was_refused { @stroke = Stroke { pointer: event.id, spot } }
+}
+
+fn move(event: PointerEvent) {
+  held = @stroke else return
+  if held.pointer != event.id { return }
+  spot = spot_of(event)
+  @stroke = Stroke { ..held, spot }
+  for cell in cells_crossed(held.spot, spot) {
+    was_finished = desk.drawn.is_finished()
+    desk.drag_to(cell)
+
+    // The last panel ends the stroke, so that a slip of the hand can't take the ending back.
+    if desk.drawn.is_finished() and not was_finished {
+      @stroke = none
+      return
+    }
+  }
+}
+
+fn lift(event: PointerEvent) {
+  if @stroke?.pointer == event.id { @stroke = none }
+}
+
+fn steer(direction: Direction) {
+  cell = neighbor(@cursor, direction) else return
+  if desk.drawn.cells.is_empty() { @last_focused = cell } else { desk.drag_to(cell) }
+}
+
+fn use_key(event: KeyEvent) {
+  if event.alt or event.ctrl or event.meta { return }
+  match event.key {
+    "ArrowUp" => steer(:up)
+    "ArrowDown" => steer(:down)
+    "ArrowLeft" => steer(:left)
+    "ArrowRight" => steer(:right)
+    "Backspace" => desk.step_back()
+    else => return
+  }
+
+  event.prevent_default()
+  Window.focus("cell-{@cursor}")
+}
+
+pub view Board() {
+  <div
+    class="board"
+    role="group"
+    aria-label="The comic page"
+    on.pointerdown={put_down(event)}
+    on.pointermove={move(event)}
+    on.pointerup={lift(event)}
+    on.pointercancel={lift(event)}
+    on.keydown={use_key(event)}
+  >
+    for cell in all_cells { <Square cell={cell}/> }
+    <div class="overlay pen-line" class.showing={@stroke is not none}>
+      <Picture subject={:pen_line(desk.drawn)} sharpness={1}/>
+    </div>
+    <div class="overlay signposts">
+      <Picture subject={:signposts(desk.drawn, desk.sound_steps)}/>
+    </div>
+  </div>
+}
+
+view Square(cell: Cell) {
+  live happening = desk.margin.issue.event_at(cell)
+  live place = desk.drawn.cells.find(cell)
+  live label = match @place {
+    some(at) => "{at + 1}. {@happening.title}: {caption(desk.panels[at].scene)}"
+    none => @happening.title
+  }
+
+  <button
+    id="cell-{cell}"
+    class="plain square"
+    class.latest={desk.drawn.cells.last() == cell}
+    class.open={not desk.drawn.cells.is_empty() and desk.drawn.can_step_to(cell)}
+    aria-label={@label}
+    tabindex={if cell == @cursor { 0 } else { -1 }}
+    on.focus={@last_focused = cell}
+    // A pointer's press has been dealt with by now, so this is only for the keyboard's.
+    on.click={if event.click_count == 0 { desk.press(cell) }}
+  >
+    <Picture
+      subject={if @place is some(at) { :read(desk.panels[at]) } else { :unread(@happening) }}
+    />
+  </button>
+}

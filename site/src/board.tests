@@ -1,0 +1,100 @@
+import test_tabs { BrowserTab, TestColor, css, open_tab, wait }
+import ./helpers { click_along, drag_along, square, trail_shown }
+
+with test_tabs
+
+test "the dog's panel depends on whether the butcher came first" {
+  tab = open_tab("/")
+  expect tab.name_of(square(0)) == "A dog"
+  click_along(tab, "40")
+  expect tab.name_of(square(0)) == "2. A dog: One sausage buys a friend for life."
+  tab.press("backspace")
+  tab.press("backspace")
+  click_along(tab, "04")
+  expect tab.name_of(square(0)) == "1. A dog: No sausage? The dog makes do with leg."
+}
+
+// Colors from all over a panel's canvas.
+fn sample(tab: BrowserTab, cell: Int) -> List<TestColor> {
+  wait(1s)
+  canvas = css("#cell-{cell} canvas")
+  size = tab.bounding_box(canvas)
+  List.filled_by(
+    20,
+    at => tab.color_at(
+      canvas,
+      size.width * F64(at % 5 + 2) / 8.0,
+      size.height * F64(at / 5 + 3) / 8.0,
+    ),
+  )
+}
+
+test "a panel is redrawn for what came before it, and never for what comes after" {
+  tab = open_tab("/")
+  tab.set_frame_rate(10)
+  unread = sample(tab, 0)
+  click_along(tab, "40")
+  befriended = sample(tab, 0)
+  click_along(tab, "123")
+  expect sample(tab, 0) == befriended and befriended != unread
+  click_along(tab, "4")
+  expect sample(tab, 0) == unread
+  tab.press("backspace")
+  click_along(tab, "0")
+  expect sample(tab, 0) != befriended
+}
+
+test "a press on a panel that isn't next door is refused, and one on the trail goes back" {
+  tab = open_tab("/")
+  click_along(tab, "0123" + "4" + "6")
+  expect trail_shown(tab) == "0123"
+  expect tab.count(css(".square.open")) == 1
+  click_along(tab, "1")
+  expect trail_shown(tab) == "01"
+}
+
+test "a quick drag takes in the panels that it flies over, and can be retraced" {
+  tab = open_tab("/")
+  drag_along(tab, "03f")
+  expect trail_shown(tab) == "01237bf"
+  tab.hover(square(7))
+  expect trail_shown(tab) == "01237"
+  tab.pointer_up()
+  tab.hover(square(6))
+  expect trail_shown(tab) == "01237"
+}
+
+test "a drag that crosses its own trail leaves it whole" {
+  tab = open_tab("/")
+  drag_along(tab, "01540")
+  expect trail_shown(tab) == "0154"
+}
+
+test "a second finger is ignored, and an interrupted touch stops drawing" {
+  tab = open_tab("/")
+  tab.finger_down(square(0), 40.0, 40.0)
+  tab.finger_move(square(1), 40.0, 40.0)
+  tab.finger_down(square(5), 40.0, 40.0, finger: 2)
+  tab.finger_move(square(6), 40.0, 40.0, finger: 2)
+  expect trail_shown(tab) == "01"
+  tab.cancel_touch()
+  tab.tap(square(2))
+  expect trail_shown(tab) == "012"
+}
+
+test "the right button draws nothing" {
+  tab = open_tab("/")
+  tab.right_click(square(5))
+  expect trail_shown(tab) == ""
+}
+
+test "the keyboard picks a start, draws and retraces" {
+  tab = open_tab("/")
+  tab.focus(square(0))
+  for key in ["down", "right", "enter", "left", "left", "up", "right", "right", "left"] {
+    tab.press(key)
+  }
+
+  expect trail_shown(tab) == "5401"
+  expect tab.is_focused(square(1))
+}

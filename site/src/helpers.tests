@@ -1,0 +1,42 @@
+// Steps and questions that the page tests share. In the first issue, the panels are these, and a
+// trail is written as their hexadecimal digits.
+//
+//     0 dog       1 pedlar   2 cat         3 wind
+//     4 butcher   5 garden   6 bees        7 banana
+//     8 well      9 kiss     a constable   b rain
+//     c doctor    d piano    e thief       f drain
+import test_tabs { BrowserTab, css }
+
+pub fn square(cell: Int) -> Text { css("#cell-{cell}") }
+
+fn cells_of(code: Str) -> List<Int> {
+  var cells = List<Int>()
+  for digit in code.chars {
+    cells.push(digit.to_digit(16) else panic("{digit} isn't a panel"))
+  }
+
+  cells
+}
+
+pub fn click_along(tab: BrowserTab, code: Str) {
+  for cell in cells_of(code) { tab.click(square(cell)) }
+}
+
+// Leaves the button held down.
+pub fn drag_along(tab: BrowserTab, code: Str) {
+  for at, cell in cells_of(code) {
+    tab.hover(square(cell))
+    if at == 0 { tab.pointer_down() }
+  }
+}
+
+// The trail that the page shows, going by the number at the start of each panel's label.
+pub fn trail_shown(tab: BrowserTab) -> Text {
+  var numbered = List<(Int, Int)>()
+  for cell in 0..16 {
+    label = tab.attribute(square(cell), "aria-label") else ""
+    if label.cut('.').0.to_int() is some(place) { numbered.push((place, cell)) }
+  }
+
+  numbered.sorted().map(((_, cell)) => cell.hex(1)).join("")
+}

@@ -1,0 +1,36 @@
+// All that a canvas on this page can show.
+import ./art/art { Art, panel_height, panel_width }
+import ./art/panels { read_panel, unread_panel }
+import ./art/thread { page_height, page_width, pen_line, signposts }
+import ./painter { Medium }
+import ./rules/script { Event }
+import ./rules/story { Panel }
+import ./rules/trail { Trail }
+
+pub type Subject =
+  | unread(Event)
+  | read(Panel)
+  | signposts(Trail, sound_steps: Int)
+  | pen_line(Trail)
+
+pub fn Subject.art(self) -> Art {
+  match self {
+    :unread(event) => unread_panel(event)
+    :read(panel) => read_panel(panel)
+    :signposts(drawn, sound_steps) => signposts(drawn, sound_steps)
+    :pen_line(drawn) => pen_line(drawn)
+  }
+}
+
+pub fn Subject.size(self) -> (Int, Int) {
+  match self {
+    :signposts(_, _) | :pen_line(_) => (page_width, page_height)
+    else => (panel_width, panel_height)
+  }
+}
+
+pub fn Subject.medium(self) -> Medium {
+  if self is :unread(_) { :pencil } else { :ink }
+}
+
+pub fn Subject.is_inked_slowly(self) -> Bool { self is :unread(_) | :read(_) }
