@@ -1,5 +1,28 @@
 import ./board { Board }
+import ./desk
+import ./picture { Picture }
+import ./sidebar { PipCard, Tools }
+
+fn use_shortcut(event: KeyEvent) {
+  if (event.ctrl or event.meta) and event.key == "z" and not event.in_text_field {
+    event.prevent_default()
+    desk.take_back()
+  }
+}
 
 view Page() {
-  <main class="light"><Board/></main>
+  <main class="light" on.keydown={use_shortcut(event)}>
+    <div class="desk">
+      <div class="beside">
+        <header>
+          <h1>
+            <span class="sr-only">"Read It Any Way Round"</span><Picture subject={:masthead}/>
+          </h1>
+        </header>
+        <Tools/>
+        <PipCard/>
+      </div>
+      <div class="sheet"><Board/></div>
+    </div>
+  </main>
 }

@@ -1,8 +1,10 @@
 // All that a canvas on this page can show.
 import ./art/art { Art, panel_height, panel_width }
+import ./art/cover { masthead, masthead_height, portrait }
 import ./art/panels { read_panel, unread_panel }
 import ./art/thread { page_height, page_width, pen_line, signposts }
 import ./painter { Medium }
+import ./rules/hero { Hero }
 import ./rules/script { Event }
 import ./rules/story { Panel }
 import ./rules/trail { Trail }
@@ -10,6 +12,8 @@ import ./rules/trail { Trail }
 pub type Subject =
   | unread(Event)
   | read(Panel)
+  | portrait(Hero)
+  | masthead
   | signposts(Trail, sound_steps: Int)
   | pen_line(Trail)
 
@@ -17,6 +21,8 @@ pub fn Subject.art(self) -> Art {
   match self {
     :unread(event) => unread_panel(event)
     :read(panel) => read_panel(panel)
+    :portrait(pip) => portrait(pip)
+    :masthead => masthead()
     :signposts(drawn, sound_steps) => signposts(drawn, sound_steps)
     :pen_line(drawn) => pen_line(drawn)
   }
@@ -25,6 +31,7 @@ pub fn Subject.art(self) -> Art {
 pub fn Subject.size(self) -> (Int, Int) {
   match self {
     :signposts(_, _) | :pen_line(_) => (page_width, page_height)
+    :masthead => (panel_width, masthead_height)
     else => (panel_width, panel_height)
   }
 }

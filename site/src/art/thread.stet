@@ -49,7 +49,7 @@ fn arrow(from: Cell, to: Cell, color: Color) -> Art {
   outline = "M-17 -8H0V-17L19 0L0 17V8H-17Z"
 
   // An arrow between two rows sits a little high, to keep off the caption below it.
-  nudge = if to_y == from_y { 0 } else { -7 }
+  nudge = if to_y == from_y { 0 } else { -10 }
   group([line(outline, :white, 7.0), shape(outline, color)])
     .turned(degrees)
     .at((from_x + to_x) / 2, (from_y + to_y) / 2 + nudge)

@@ -1,0 +1,77 @@
+.tools { display: grid; gap: 16px }
+
+/* A speech balloon. It keeps its height, so that the buttons below it stay put. */
+.prompt {
+  position: relative;
+  display: grid;
+  place-content: center;
+  min-height: 5.4rem;
+  margin: 0;
+  padding: 6px 14px;
+  border: var(--line);
+  border-radius: 22px;
+  background: white;
+  color: var(--ink);
+  font-weight: 700;
+  line-height: 1.2;
+  text-align: center;
+}
+
+.prompt::after {
+  content: "";
+  position: absolute;
+  bottom: -9px;
+  left: 40px;
+  width: 14px;
+  height: 14px;
+  border-right: var(--line);
+  border-bottom: var(--line);
+  background: inherit;
+  rotate: 45deg;
+}
+
+.prompt.trouble { background: #ffd3dc }
+.buttons { display: grid; grid-template-columns: 1fr 1fr; gap: 8px }
+
+.pip {
+  display: grid;
+  gap: 8px;
+  padding: 10px 12px 12px;
+  border: var(--line);
+  background: var(--paper);
+  color: var(--ink);
+  box-shadow: var(--drop);
+}
+
+.portrait { width: min(100%, 21dvh); margin-inline: auto }
+.close-up { display: none }
+h2 { margin: 0; font-size: 1.05rem; text-align: center }
+.things { display: flex; flex-wrap: wrap; justify-content: center; gap: 4px; margin: 0; padding: 0; list-style: none }
+
+.things li {
+  margin: 0;
+  padding: 0 8px;
+  border: 1.5px solid var(--ink);
+  border-radius: 1em;
+  font-size: 0.8rem;
+}
+
+.thing-belonging { background: #fff0b8 }
+.thing-companion { background: #c9f0d8 }
+.thing-injury { background: #ffd3dc }
+.thing-condition { background: #d9c8f5 }
+.things .fresh { font-weight: 700; box-shadow: 0 0 0 2px var(--yellow) }
+.reason { margin: 0; font-size: 0.85rem; line-height: 1.3; text-align: center }
+.reason b { display: block }
+
+@media (width < 1000px) {
+  .tools { gap: 12px }
+  .prompt { min-height: 3.6rem }
+  .buttons { grid-template-columns: none; grid-auto-flow: column; gap: 6px }
+}
+
+@media (width < 700px) {
+  .close-up { display: block }
+  .close-up + .portrait { display: none }
+  .buttons :global(svg) { display: none }
+}
