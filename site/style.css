@@ -46,9 +46,9 @@ button:not(.plain):focus-visible { outline: 3px solid var(--yellow); outline-off
 /* The page is as large as it can be with all sixteen panels in the window. */
 .desk {
   --side-width: 228px;
-  --margin-width: clamp(176px, 15vw, 250px);
+  --margin-width: clamp(176px, 23dvh, 260px);
   --board-width: min(
-    max(100dvh - 50px, 520px) * 254 / 214,
+    max(100dvh - 96px, 520px) * 254 / 214,
     100vw - var(--side-width) - var(--margin-width) - 92px
   );
   display: grid;

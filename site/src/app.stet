@@ -1,5 +1,6 @@
 import ./board { Board }
 import ./desk
+import ./hunt { Clue, Endings }
 import ./picture { Picture }
 import ./sidebar { PipCard, Tools }
 
@@ -22,7 +23,7 @@ view Page() {
         <Tools/>
         <PipCard/>
       </div>
-      <div class="sheet"><Board/></div>
+      <div class="sheet"><Board/><Endings/><Clue/></div>
     </div>
   </main>
 }

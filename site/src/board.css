@@ -36,3 +36,17 @@
 .overlay { position: absolute; inset: 0; pointer-events: none }
 .pen-line { opacity: 0; transition: opacity 500ms }
 .pen-line.showing { opacity: 0.35; transition-duration: 100ms }
+
+.square.hinted :global(canvas) { outline: none; box-shadow: 0 0 0 5px var(--yellow), 0 0 0 7px var(--ink) }
+
+.square.hinted::after {
+  content: "Here!";
+  position: absolute;
+  right: 7%;
+  bottom: 9%;
+  padding: 0 0.6em;
+  border: var(--line);
+  background: var(--yellow);
+  font-weight: 800;
+  rotate: -6deg;
+}

@@ -24,7 +24,7 @@ fn put_down(event: PointerEvent) {
   spot = spot_of(event)
   cell = spot.cell() else return
   desk.press(cell)
-  if not desk.was_refused { @stroke = Stroke { pointer: event.id, spot } }
+  if desk.remark != :refused { @stroke = Stroke { pointer: event.id, spot } }
 }
 
 fn move(event: PointerEvent) {
@@ -102,6 +102,7 @@ view Square(cell: Cell) {
     class="plain square"
     class.latest={desk.drawn.cells.last() == cell}
     class.open={not desk.drawn.cells.is_empty() and desk.drawn.can_step_to(cell)}
+    class.hinted={desk.hinted_cell == cell}
     aria-label={@label}
     tabindex={if cell == @cursor { 0 } else { -1 }}
     on.focus={@last_focused = cell}

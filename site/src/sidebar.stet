@@ -2,6 +2,7 @@
 import icons { Icon }
 import ./desk
 import ./picture { Picture }
+import ./rules/margin { Hint }
 import ./rules/reasons { reason }
 import ./rules/story { hero_after }
 import ./rules/trail { cell_count }
@@ -10,13 +11,17 @@ live read_count = desk.drawn.cells.size
 live is_stranded = desk.sound_steps < @read_count
 
 fn prompt() -> Text {
+  match desk.remark {
+    some(:refused) => "Pick a panel that shares an edge with panel {@read_count}."
+    some(:hint(hint)) => advice(hint)
+    none => progress()
+  }
+}
+
+fn progress() -> Text {
   if desk.margin.issue.ending(desk.drawn) is some(ending) { return "The end: {ending.title}" }
   if @read_count == 0 {
     return "Start on any panel. Drag or tap from neighbor to neighbor, through all sixteen."
-  }
-
-  if desk.was_refused {
-    return "Pick a panel that shares an edge with panel {@read_count}."
   }
 
   if @is_stranded {
@@ -26,9 +31,21 @@ fn prompt() -> Text {
   "{@read_count} of {cell_count} panels read. Where next?"
 }
 
+fn advice(hint: Hint) -> Text {
+  goal = if desk.hunted is some(ending) { "For {ending.title}" } else { "To finish" }
+  match hint {
+    :step_to(cell) => "{goal}, try {desk.margin.issue.event_at(cell).title.lower_ascii()}."
+    :back_up(0) => "{goal}, start over from another panel."
+    :back_up(keep) => "{goal}, go back to panel {keep}."
+    :arrived => "You made it! Pick another ending in the margin to hunt."
+  }
+}
+
 pub view Tools() {
   <section class="tools" aria-label="Tools">
-    <p class="prompt" class.trouble={desk.was_refused or @is_stranded} role="status">{prompt()}</p>
+    <p class="prompt" class.trouble={desk.remark == :refused or @is_stranded} role="status">
+      {prompt()}
+    </p>
     <div class="buttons">
       <button disabled={not desk.history.can_undo()} on.click={desk.take_back()}>
         <Icon name={icons.undo_2}/>"Undo"
@@ -39,6 +56,7 @@ pub view Tools() {
       <button disabled={@read_count < 2} on.click={desk.reverse()}>
         <Icon name={icons.arrow_left_right}/>"Reverse"
       </button>
+      <button on.click={desk.ask_for_hint()}><Icon name={icons.lightbulb}/>"Hint"</button>
     </div>
   </section>
 }

@@ -1,9 +1,11 @@
 // All that a canvas on this page can show.
 import ./art/art { Art, panel_height, panel_width }
 import ./art/cover { masthead, masthead_height, portrait }
+import ./art/finales { finale, thumbnail, thumbnail_height }
 import ./art/panels { read_panel, unread_panel }
 import ./art/thread { page_height, page_width, pen_line, signposts }
 import ./painter { Medium }
+import ./rules/endings { Ending }
 import ./rules/hero { Hero }
 import ./rules/script { Event }
 import ./rules/story { Panel }
@@ -12,6 +14,8 @@ import ./rules/trail { Trail }
 pub type Subject =
   | unread(Event)
   | read(Panel)
+  | finale(Ending, Hero)
+  | thumbnail(Ending)
   | portrait(Hero)
   | masthead
   | signposts(Trail, sound_steps: Int)
@@ -21,6 +25,8 @@ pub fn Subject.art(self) -> Art {
   match self {
     :unread(event) => unread_panel(event)
     :read(panel) => read_panel(panel)
+    :finale(ending, pip) => finale(ending, pip)
+    :thumbnail(ending) => thumbnail(ending)
     :portrait(pip) => portrait(pip)
     :masthead => masthead()
     :signposts(drawn, sound_steps) => signposts(drawn, sound_steps)
@@ -31,6 +37,7 @@ pub fn Subject.art(self) -> Art {
 pub fn Subject.size(self) -> (Int, Int) {
   match self {
     :signposts(_, _) | :pen_line(_) => (page_width, page_height)
+    :thumbnail(_) => (panel_width, thumbnail_height)
     :masthead => (panel_width, masthead_height)
     else => (panel_width, panel_height)
   }

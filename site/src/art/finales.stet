@@ -7,11 +7,11 @@ import ./art { Art, Color, box, circle, group, line, oval, patch, shape, spikes,
 import ./cast { rosa }
 import ./figure { heart, star }
 import ./frame { captioned, floor, ground, wash }
+import ./lettering
 import ./pip { pips_head }
 import ./props { sound }
 import ./scenery { bricks, hills, rooftops }
 import ./staging { Staging, staged }
-import ./lettering
 
 // The last panel of a strip, with Pip as that story left him.
 pub fn finale(ending: Ending, pip: Hero) -> Art {

@@ -109,17 +109,17 @@ pub table caption(scene: Scene) -> Str {
 
 pub table last_words(ending: Ending) -> Str {
   :jail_wedding => "They get life. Neither of them appeals."
-  :menagerie => "There's no room left on the sofa. Pip doesn't mind."
-  :mummy => "Pip is on show daily, from nine to five."
-  :king => "If the hat fits, you get the country."
-  :wedding => "And they read happily ever after."
-  :jail => "Thirty days, for carrying a bag."
-  :sickbed => "A week in bed, with nothing to read but comics."
-  :moon => "By supper, his bright idea has reached the moon."
-  :stardom => "Sold out for a year. Pip still only knows one tune."
-  :statue => "The town puts up a statue. The pigeons are thrilled."
-  :island => "Crime doesn't pay, but it does give presents."
-  :flight => "Pip was last seen heading south."
-  :locked_out => "Home at last. Now, where did he put that key?"
-  :home => "How was your day? Oh, nothing special."
+  :menagerie    => "There's no room left on the sofa. Pip doesn't mind."
+  :mummy        => "Pip is on show daily, from nine to five."
+  :king         => "If the hat fits, you get the country."
+  :wedding      => "And they read happily ever after."
+  :jail         => "Thirty days, for carrying a bag."
+  :sickbed      => "A week in bed, with nothing to read but comics."
+  :moon         => "By supper, his bright idea has reached the moon."
+  :stardom      => "Sold out for a year. Pip still only knows one tune."
+  :statue       => "The town puts up a statue. The pigeons are thrilled."
+  :island       => "Crime doesn't pay, but it does give presents."
+  :flight       => "Pip was last seen heading south."
+  :locked_out   => "Home at last. Now, where did he put that key?"
+  :home         => "How was your day? Oh, nothing special."
 }

@@ -12,7 +12,7 @@ pub table Ending | title: Str       | cues: List<Cue> {
   jail           | "Doing Time"     | [:has(:chain)]
   sickbed        | "Sick in Bed"    | [:has(:cold)]
   moon           | "Eureka!"        | [:has(:idea)]
-  stardom        | "Name in Lights" | [:has(:fame)]
+  stardom        | "Top Billing"    | [:has(:fame)]
   statue         | "Town Hero"      | [:has(:medal)]
   island         | "Filthy Rich"    | [:has(:loot)]
   flight         | "Up and Away"    | [:has(:balloon), :has(:umbrella)]
