@@ -2,7 +2,7 @@ import ./board { Board }
 import ./desk
 import ./hunt { Clue, Endings }
 import ./picture { Picture }
-import ./sidebar { PipCard, Tools }
+import ./sidebar { IssuePicker, PipCard, Tools }
 
 fn use_shortcut(event: KeyEvent) {
   if (event.ctrl or event.meta) and event.key == "z" and not event.in_text_field {
@@ -19,6 +19,7 @@ view Page() {
           <h1>
             <span class="sr-only">"Read It Any Way Round"</span><Picture subject={:masthead}/>
           </h1>
+          <IssuePicker/>
         </header>
         <Tools/>
         <PipCard/>

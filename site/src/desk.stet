@@ -1,22 +1,33 @@
-// The page that's on the desk, and the trail that's being drawn over it.
+// The issue that's on the desk, and the trail that's being drawn over it.
 import extra/undo
+import ./rules/draft { Draft }
 import ./rules/endings { Ending }
 import ./rules/gestures { after_drag, after_press }
-import ./rules/issue { Issue }
+import ./rules/issue { Issue, IssueNumber }
 import ./rules/margin { Hint, Margin }
 import ./rules/trail { Cell, Trail }
 
-pub var drawn = Trail()
-pub var history = undo.History<Trail>.new()
+// The draft is only read as the page opens, so two tabs can each work on their own.
+const draft_key = "draft"
 
-pub var hunted: Ending? = none
+var draft = Draft.from_code(Storage.get(:local, draft_key) else "")
+  else Draft { issue: 1, trail: Trail() }
+
+pub var history = undo.History<Draft>.new()
+var chosen_ending: Ending? = none
 
 // The page's answer to the last thing that was done, which lasts until the next.
 pub type Remark = refused | hint(Hint)
 pub var remark: Remark? = none
 
-pub live margin = Margin(Issue(1))
+pub live issue_number = @draft.issue
+pub live drawn = @draft.trail
+pub live margin = Margin(Issue(@issue_number))
 pub live panels = @margin.issue.read(@drawn)
+pub live advertised = @margin.advertised()
+
+// The hunt is off in an issue that doesn't have that ending.
+pub live hunted = @advertised.first_where(ending => ending == @chosen_ending)
 
 // How many of the trail's panels can stay if it's ever to be finished.
 pub live sound_steps = if @margin.hint(@drawn, none) is some(:back_up(keep)) {
@@ -32,12 +43,21 @@ pub live hinted_cell: Cell? = match @remark {
   else => none
 }
 
-fn redraw(trail: Trail) {
-  @remark = none
-  if trail == @drawn { return }
-  @history.record(@drawn)
-  @drawn = trail
+task save_draft {
+  restart on @draft
+
+  // If there's no room, all that's lost is an unfinished trail.
+  _ = Storage.set(:local, draft_key, @draft.code())
 }
+
+fn change_to(next: Draft) {
+  @remark = none
+  if next == @draft { return }
+  @history.record(@draft)
+  @draft = next
+}
+
+fn redraw(trail: Trail) { change_to(Draft { issue: @issue_number, trail }) }
 
 pub fn press(cell: Cell) {
   if after_press(@drawn, cell) is some(trail) { redraw(trail) } else { @remark = :refused }
@@ -51,15 +71,17 @@ pub fn reverse() { redraw(@drawn.reversed()) }
 
 pub fn start_over() { redraw(Trail()) }
 
+pub fn open_issue(issue: IssueNumber) { change_to(Draft { issue, trail: Trail() }) }
+
 pub fn take_back() {
   @remark = none
-  @history.undo(edit @drawn)
+  @history.undo(edit @draft)
 }
 
 // Choosing the ending that's already hunted calls the hunt off.
 pub fn hunt(ending: Ending) {
   @remark = none
-  @hunted = if @hunted == ending { none } else { ending }
+  @chosen_ending = if @hunted == ending { none } else { ending }
 }
 
 pub fn ask_for_hint() {

@@ -4,14 +4,13 @@ import ./picture { Picture }
 import ./rules/endings { Ending, clue }
 import ./rules/trail { Trail }
 
-live advertised = desk.margin.advertised()
 live within_reach = desk.margin.within_reach(desk.drawn)
 
 pub view Endings() {
   <section class="margin" aria-label="Endings">
     <h2>"Endings"</h2>
     <ul>
-      for ending in @advertised key ending { <li><Advert ending={ending}/></li> }
+      for ending in desk.advertised key ending { <li><Advert ending={ending}/></li> }
     </ul>
   </section>
 }

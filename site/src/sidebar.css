@@ -1,3 +1,15 @@
+.issues {
+  display: flex;
+  gap: 10px;
+  align-items: center;
+  justify-content: center;
+  color: white;
+  font-weight: 800;
+  font-style: italic;
+  text-transform: uppercase;
+}
+
+.issues span { min-width: 5.2em; text-align: center }
 .tools { display: grid; gap: 16px }
 
 /* A speech balloon. It keeps its height, so that the buttons below it stay put. */

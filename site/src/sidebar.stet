@@ -2,6 +2,7 @@
 import icons { Icon }
 import ./desk
 import ./picture { Picture }
+import ./rules/issue { IssueNumber }
 import ./rules/margin { Hint }
 import ./rules/reasons { reason }
 import ./rules/story { hero_after }
@@ -39,6 +40,29 @@ fn advice(hint: Hint) -> Text {
     :back_up(keep) => "{goal}, go back to panel {keep}."
     :arrived => "You made it! Pick another ending in the margin to hunt."
   }
+}
+
+pub view IssuePicker() {
+  live previous = IssueNumber.of(desk.issue_number - 1)
+  live next = IssueNumber.of(desk.issue_number + 1)
+
+  <div class="issues" role="group" aria-label="Issue">
+    <button
+      aria-label="Previous issue"
+      disabled={@previous is none}
+      on.click={desk.open_issue(@previous else return)}
+    >
+      <Icon name={icons.chevron_left}/>
+    </button>
+    <span aria-live="polite">"Issue {desk.issue_number}"</span>
+    <button
+      aria-label="Next issue"
+      disabled={@next is none}
+      on.click={desk.open_issue(@next else return)}
+    >
+      <Icon name={icons.chevron_right}/>
+    </button>
+  </div>
 }
 
 pub view Tools() {

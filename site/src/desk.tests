@@ -1,0 +1,40 @@
+import test_tabs { css, open_blank_tab, open_tab }
+import ./helpers { click_along, square, trail_shown }
+
+with test_tabs
+
+test "another issue has another arrangement, and Undo brings back the trail that was left" {
+  tab = open_tab("/")
+  expect tab.is_disabled("Previous issue")
+  click_along(tab, "401")
+  tab.click("Next issue")
+  expect tab.is_visible("Issue 2") and tab.name_of(square(0)) == "Bees" and trail_shown(tab) == ""
+  tab.click("Undo")
+  expect tab.is_visible("Issue 1") and trail_shown(tab) == "401"
+}
+
+test "a reload comes back to the same issue and trail" {
+  tab = open_tab("/")
+  tab.click("Next issue")
+  click_along(tab, "a95")
+  tab.reload()
+  expect tab.is_visible("Issue 2") and trail_shown(tab) == "a95"
+}
+
+test "a saved trail that breaks the rules is dropped" {
+  tab = open_blank_tab()
+  tab.store(:local, "draft", "2-05")
+  tab.visit("/")
+  expect tab.is_visible("Issue 1") and trail_shown(tab) == ""
+}
+
+test "an ending that no path in an issue reaches isn't advertised or hunted there" {
+  tab = open_blank_tab()
+  tab.store(:local, "draft", "8-")
+  tab.visit("/")
+  tab.click("Locked Out")
+  expect tab.has_text(css(".clue"), "Lose the key")
+  tab.click("Next issue")
+  expect tab.count(css(".advert")) == 13 and not tab.is_visible("Locked Out")
+  expect not tab.has_text(css(".clue"), "Lose the key")
+}
