@@ -1,7 +1,9 @@
+import widgets/toasts
 import ./board { Board }
 import ./desk
 import ./hunt { Clue, Endings }
 import ./picture { Picture }
+import ./reader { Reader }
 import ./sidebar { IssuePicker, PipCard, Tools }
 
 fn use_shortcut(event: KeyEvent) {
@@ -26,5 +28,7 @@ view Page() {
       </div>
       <div class="sheet"><Board/><Endings/><Clue/></div>
     </div>
+    <Reader/>
+    <toasts.ToastList/>
   </main>
 }

@@ -1,10 +1,12 @@
 // The issue that's on the desk, and the trail that's being drawn over it.
 import extra/undo
+import ./reader
 import ./rules/draft { Draft }
 import ./rules/endings { Ending }
 import ./rules/gestures { after_drag, after_press }
 import ./rules/issue { Issue, IssueNumber }
 import ./rules/margin { Hint, Margin }
+import ./rules/strip { Strip }
 import ./rules/trail { Cell, Trail }
 
 // The draft is only read as the page opens, so two tabs can each work on their own.
@@ -24,6 +26,7 @@ pub live issue_number = @draft.issue
 pub live drawn = @draft.trail
 pub live margin = Margin(Issue(@issue_number))
 pub live panels = @margin.issue.read(@drawn)
+pub live strip = Strip.of(@draft)
 pub live advertised = @margin.advertised()
 
 // The hunt is off in an issue that doesn't have that ending.
@@ -55,6 +58,15 @@ fn change_to(next: Draft) {
   if next == @draft { return }
   @history.record(@draft)
   @draft = next
+  if @strip is some(strip) { on_finishing(strip) }
+}
+
+action on_finishing(strip: Strip) {
+  restart if running
+
+  // The last panel gets a moment to itself before the ending covers it.
+  await sleep(1200ms)
+  if @strip == strip { reader.open(strip) }
 }
 
 fn redraw(trail: Trail) { change_to(Draft { issue: @issue_number, trail }) }

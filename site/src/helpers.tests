@@ -5,7 +5,19 @@
 //     4 butcher   5 garden   6 bees        7 banana
 //     8 well      9 kiss     a constable   b rain
 //     c doctor    d piano    e thief       f drain
-import test_tabs { BrowserTab, css }
+import test_tabs { BrowserTab, css, open_blank_tab }
+
+// rules/issue.tests works this story out by hand. It ends in Top Billing.
+pub const top_billing = "401237bfedc89a65"
+
+// Opens the first issue with a trail already drawn. It has few frames, since each one is slow.
+pub fn open_with_trail(code: Str) -> BrowserTab {
+  tab = open_blank_tab()
+  tab.store(:local, "draft", "1-{code}")
+  tab.visit("/")
+  tab.set_frame_rate(2)
+  tab
+}
 
 pub fn square(cell: Int) -> Text { css("#cell-{cell}") }
 

@@ -34,7 +34,7 @@ fn odds(ending: Ending) -> Text {
   total = desk.margin.ways_to(ending, Trail()).size
   ways = total.with_noun("way", "ways")
   if desk.drawn.cells.is_empty() { return "This page has {ways} to get there." }
-  if desk.margin.issue.ending(desk.drawn) == ending { return "You got there!" }
+  if desk.strip?.ending == ending { return "You got there!" }
   left = desk.margin.ways_to(ending, desk.drawn).size
   if left == 0 {
     "Your path has missed it. Ask for a hint."

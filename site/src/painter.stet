@@ -19,6 +19,12 @@ pub fn paint(pen: CanvasRenderingContext2D, art: Art, medium: Medium = :ink, pro
       paint(pen, part, medium, progress)
       pen.restore()
     }
+    :clipped(outline, part) => {
+      pen.save()
+      pen.clip(Path2D(outline))
+      paint(pen, part, medium, progress)
+      pen.restore()
+    }
     :moving(motion, part) => {
       pen.save()
       move(pen, motion, progress)

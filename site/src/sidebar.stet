@@ -2,6 +2,7 @@
 import icons { Icon }
 import ./desk
 import ./picture { Picture }
+import ./reader
 import ./rules/issue { IssueNumber }
 import ./rules/margin { Hint }
 import ./rules/reasons { reason }
@@ -20,7 +21,7 @@ fn prompt() -> Text {
 }
 
 fn progress() -> Text {
-  if desk.margin.issue.ending(desk.drawn) is some(ending) { return "The end: {ending.title}" }
+  if desk.strip is some(strip) { return "The end: {strip.ending.title}" }
   if @read_count == 0 {
     return "Start on any panel. Drag or tap from neighbor to neighbor, through all sixteen."
   }
@@ -90,11 +91,16 @@ pub view PipCard() {
   live arriving = desk.panels.last()?.arriving else @pip
 
   <section class="pip" aria-label="Pip">
-    // On a phone the panels are too small to read, so the latest one is shown large here.
-    if desk.panels.last() is some(panel) {
-      <div class="close-up"><Picture subject={:read(panel)} sharpness={4}/></div>
+    if desk.strip is some(strip) {
+      <Picture subject={:finale(strip.ending, @pip)} sharpness={3}/>
+      <button class="primary" on.click={reader.open(strip)}>"Read the strip"</button>
+    } else {
+      // On a phone the panels are too small to read, so the latest one is shown large here.
+      if desk.panels.last() is some(panel) {
+        <div class="close-up"><Picture subject={:read(panel)} sharpness={4}/></div>
+      }
+      <div class="portrait"><Picture subject={:portrait(@pip)}/></div>
     }
-    <div class="portrait"><Picture subject={:portrait(@pip)}/></div>
     <h2>"Pip feels {@pip.feeling.name}"</h2>
     <ul class="things" aria-label="What Pip carries">
       for thing in @pip.things key thing {

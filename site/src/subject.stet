@@ -3,12 +3,14 @@ import ./art/art { Art, panel_height, panel_width }
 import ./art/cover { masthead, masthead_height, portrait }
 import ./art/finales { finale, thumbnail, thumbnail_height }
 import ./art/panels { read_panel, unread_panel }
+import ./art/strips { title_card }
 import ./art/thread { page_height, page_width, pen_line, signposts }
 import ./painter { Medium }
 import ./rules/endings { Ending }
 import ./rules/hero { Hero }
 import ./rules/script { Event }
 import ./rules/story { Panel }
+import ./rules/strip { Strip }
 import ./rules/trail { Trail }
 
 pub type Subject =
@@ -16,6 +18,7 @@ pub type Subject =
   | read(Panel)
   | finale(Ending, Hero)
   | thumbnail(Ending)
+  | title_card(Strip)
   | portrait(Hero)
   | masthead
   | signposts(Trail, sound_steps: Int)
@@ -27,6 +30,7 @@ pub fn Subject.art(self) -> Art {
     :read(panel) => read_panel(panel)
     :finale(ending, pip) => finale(ending, pip)
     :thumbnail(ending) => thumbnail(ending)
+    :title_card(strip) => title_card(strip)
     :portrait(pip) => portrait(pip)
     :masthead => masthead()
     :signposts(drawn, sound_steps) => signposts(drawn, sound_steps)

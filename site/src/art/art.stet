@@ -45,7 +45,12 @@ pub data Matrix {
 // How a part moves while its panel is being inked.
 pub type Motion = pop | hop
 
-pub type Art = mark(Mark) | layers(List<Art>) | placed(Matrix, Art) | moving(Motion, Art)
+pub type Art =
+  | mark(Mark)
+  | layers(List<Art>)
+  | placed(Matrix, Art)
+  | clipped(outline: Text, Art)
+  | moving(Motion, Art)
 
 pub const panel_width = 240
 pub const panel_height = 200

@@ -33,5 +33,6 @@ pub fn captioned(take picture: Art, caption: Str, color: Color = :cream) -> Art 
 }
 
 pub fn framed(take picture: Art) -> Art {
-  group([picture, line(box(0, 0, panel_width, panel_height), :ink, 5.0)])
+  border = box(0, 0, panel_width, panel_height)
+  :clipped(border, group([picture, line(border, :ink, 5.0)]))
 }

@@ -1,0 +1,114 @@
+// The dialog in which a strip is read, saved as a picture or shared.
+import browser
+import icons { Icon }
+import router
+import widgets/dialog
+import widgets/toasts
+import ./art/strips { sheet, sheet_size }
+import ./desk
+import ./painter { paint }
+import ./picture { Picture }
+import ./rules/captions { caption, last_words }
+import ./rules/story { hero_after }
+import ./rules/strip { Strip }
+
+var showing: Strip? = none
+
+pub fn open(strip: Strip) { @showing = strip }
+
+fn close() { @showing = none }
+
+task open_shared_strip {
+  code = router.query("strip") else return
+  @showing = Strip.from_code(code)
+  if @showing is none {
+    toasts.show("That link isn't a finished strip.", kind: :warning)
+  }
+
+  // Otherwise every reload would open it again.
+  router.replace("?")
+}
+
+action copy_link(strip: Strip) {
+  skip if running
+
+  link = "{window.location.origin}{window.location.pathname}?strip={strip.code()}"
+  if await Clipboard.write(link) {
+    toasts.show("Link copied.")
+  } else {
+    toasts.show("This browser wouldn't copy it. The link is {link}", kind: :warning, duration: 0s)
+  }
+}
+
+const printed_columns = 6
+const printed_sharpness = 2
+
+fn download(strip: Strip) {
+  (width, height) = sheet_size(printed_columns)
+  canvas = document.create_element("canvas")
+  canvas.width = width * printed_sharpness
+  canvas.height = height * printed_sharpness
+  pen = canvas.get_context("2d") else panic("a new canvas has a 2D context")
+  pen.scale(printed_sharpness, printed_sharpness)
+  paint(pen, sheet(strip, printed_columns))
+
+  // An offscreen canvas encodes with a promise, which a test can wait for. `canvas.blob` waits
+  // until the browser is idle.
+  negative = OffscreenCanvas(canvas.width, canvas.height)
+  if negative.get_context("2d") is some(copier) { copier.draw_image(canvas, 0, 0) }
+  png = await negative.convert_to_blob(type: "image/png")
+  Files.download(File([png], "pip-{strip.code()}.png", type: "image/png"))
+}
+
+fn draw_another(strip: Strip) {
+  desk.open_issue(strip.draft.issue)
+  close()
+}
+
+pub view Reader() {
+  strip = @showing else return
+
+  <dialog.Dialog class="reader" aria-label={strip.ending.title} on.close={close()}>
+    <Heading strip={strip}/>
+    <Frames strip={strip}/>
+  </dialog.Dialog>
+}
+
+view Heading(strip: Strip) {
+  <div class="heading">
+    <div class="ending" role="img" aria-label={last_words(strip.ending)}>
+      <Picture subject={:finale(strip.ending, hero_after(strip.panels()))} sharpness={3}/>
+    </div>
+    <div class="words">
+      <p class="standing">"The end of a story from issue {strip.draft.issue}"</p>
+      <h2>{strip.ending.title}</h2>
+      <div class="actions">
+        <button class="primary" on.click={draw_another(strip)}>
+          <Icon name={icons.pencil}/>"Draw a new path"
+        </button>
+        <button on.click={await download(strip)}>
+          <Icon name={icons.download}/>"Save as a picture"
+        </button>
+        <button on.click={copy_link(strip)}><Icon name={icons.link}/>"Copy link"</button>
+      </div>
+    </div>
+    <button class="close" aria-label="Close" autofocus on.click={close()}>
+      <Icon name={icons.x}/>
+    </button>
+  </div>
+}
+
+view Frames(strip: Strip) {
+  live panels = strip.panels()
+
+  <ol class="frames">
+    <li aria-hidden="true"><Picture subject={:title_card(strip)}/></li>
+    for at, panel in @panels key at {
+      <li><Picture subject={:read(panel)}/><span class="sr-only">{caption(panel.scene)}</span></li>
+    }
+    <li>
+      <Picture subject={:finale(strip.ending, hero_after(@panels))}/>
+      <span class="sr-only">{last_words(strip.ending)}</span>
+    </li>
+  </ol>
+}

@@ -1,0 +1,63 @@
+import test_tabs { css, open_tab, role, wait }
+import ./helpers { click_along, drag_along, open_with_trail, top_billing, trail_shown }
+
+with test_tabs
+
+test "the last panel brings up the strip, in the order that it was read" {
+  tab = open_with_trail(top_billing[..15])
+  click_along(tab, "5")
+  wait(2s)
+  expect tab.texts(css("dialog h2")) == ["Top Billing"]
+  captions = tab.texts(css(".frames .sr-only"))
+  expect captions.size == 17
+  expect captions[0] == "Pip spends his coin on a fine sausage."
+  expect captions[9] == "Pip plays. The dog sings. Two stars are born."
+  expect captions[16] == "Sold out for a year. Pip still only knows one tune."
+  tab.press("escape")
+  expect tab.count(role(:dialog)) == 0 and trail_shown(tab) == top_billing
+  tab.click("Read the strip")
+  tab.click("Draw a new path")
+  expect tab.count(role(:dialog)) == 0 and trail_shown(tab) == ""
+}
+
+test "a drag stops at the last panel" {
+  tab = open_with_trail(top_billing[..14])
+  drag_along(tab, "a656")
+  expect trail_shown(tab) == top_billing
+}
+
+test "the strip doesn't come up if the last step is taken back at once" {
+  tab = open_with_trail(top_billing[..15])
+  click_along(tab, "5")
+  tab.click("Undo")
+  wait(2s)
+  expect tab.count(role(:dialog)) == 0
+}
+
+test "a copied link shows a friend the same strip, once" {
+  tab = open_with_trail(top_billing)
+  tab.click("Read the strip")
+  tab.click("Copy link")
+  query = (tab.copied() else "").cut('?').1 else ""
+  expect query == "strip=1-{top_billing}"
+
+  friend = open_tab("/?{query}", browser: "friend")
+  expect friend.texts(css("dialog h2")) == ["Top Billing"]
+  friend.reload()
+  expect friend.count(role(:dialog)) == 0 and trail_shown(friend) == ""
+}
+
+test "a link to a path that breaks the rules is turned away" {
+  tab = open_tab("/?strip=1-0123456789abcdef")
+  expect tab.is_visible("That link isn't a finished strip.") and tab.count(role(:dialog)) == 0
+}
+
+test "a strip is saved as a PNG of six panels by three" {
+  tab = open_with_trail(top_billing)
+  tab.click("Read the strip")
+  tab.click("Save as a picture")
+  expect tab.downloads().size == 1
+  png = tab.downloads()[0]
+  expect png.name == "pip-1-{top_billing}.png" and png.body[1..].starts_with("PNG")
+  expect png.body.be32(16) == 3020 and png.body.be32(20) == 1280
+}

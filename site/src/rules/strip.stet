@@ -1,0 +1,22 @@
+// A finished page, laid out in the order that it was read.
+import ./draft { Draft }
+import ./endings { Ending }
+import ./issue { Issue }
+import ./story { Panel }
+
+// Only a draft's code is ever saved, so a strip can't claim an ending that it didn't earn.
+pub type Strip { pub readonly draft: Draft, pub readonly ending: Ending }
+  claim @draft.trail.is_finished()
+
+pub fn Strip.of(draft: Draft) -> Strip? {
+  claim (result is not none) == draft.trail.is_finished()
+  claim if result is some(strip) { strip.draft == draft }
+
+  Strip { draft, ending: try Issue(draft.issue).ending(draft.trail) }
+}
+
+pub fn Strip.from_code(code: Str) -> Strip? { Strip.of(try Draft.from_code(code)) }
+
+pub fn Strip.code(self) -> Text { @draft.code() }
+
+pub fn Strip.panels(self) -> List<Panel> { Issue(@draft.issue).read(@draft.trail) }
