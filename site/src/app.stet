@@ -4,6 +4,7 @@ import ./desk
 import ./hunt { Clue, Endings }
 import ./picture { Picture }
 import ./reader { Reader }
+import ./shelf { Shelf }
 import ./sidebar { IssuePicker, PipCard, Tools }
 
 fn use_shortcut(event: KeyEvent) {
@@ -28,6 +29,7 @@ view Page() {
       </div>
       <div class="sheet"><Board/><Endings/><Clue/></div>
     </div>
+    <Shelf/>
     <Reader/>
     <toasts.ToastList/>
   </main>

@@ -81,7 +81,7 @@ pub view Board() {
   >
     for cell in all_cells { <Square cell={cell}/> }
     <div class="overlay pen-line" class.showing={@stroke is not none}>
-      <Picture subject={:pen_line(desk.drawn)} sharpness={1}/>
+      <Picture subject={:pen_line(desk.drawn)} sharpness={1.0}/>
     </div>
     <div class="overlay signposts">
       <Picture subject={:signposts(desk.drawn, desk.sound_steps)}/>

@@ -1,5 +1,6 @@
 // The issue that's on the desk, and the trail that's being drawn over it.
 import extra/undo
+import ./album
 import ./reader
 import ./rules/draft { Draft }
 import ./rules/endings { Ending }
@@ -64,9 +65,12 @@ fn change_to(next: Draft) {
 action on_finishing(strip: Strip) {
   restart if running
 
+  is_discovery = not album.has_found(strip.draft.issue, strip.ending)
+  album.keep(strip)
+
   // The last panel gets a moment to itself before the ending covers it.
   await sleep(1200ms)
-  if @strip == strip { reader.open(strip) }
+  if @strip == strip { reader.open(strip, is_discovery: is_discovery) }
 }
 
 fn redraw(trail: Trail) { change_to(Draft { issue: @issue_number, trail }) }

@@ -11,6 +11,21 @@ li { margin: 0; min-width: 0 }
 .out-of-reach :global(canvas) { filter: grayscale(1); opacity: 0.3 }
 .out-of-reach .title { color: #6b6575; text-decoration: line-through }
 
+.stamp {
+  position: absolute;
+  top: -4px;
+  right: -4px;
+  display: grid;
+  place-content: center;
+  width: 22px;
+  height: 22px;
+  border: 2px solid var(--ink);
+  border-radius: 50%;
+  background: #8fd16a;
+}
+
+.stamp :global(svg) { stroke-width: 4 }
+
 .clue {
   grid-column: 1 / -1;
   display: grid;

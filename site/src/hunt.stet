@@ -1,4 +1,6 @@
 // The endings in the margin, and the clue for the one that's being hunted.
+import icons { Icon }
+import ./album
 import ./desk
 import ./picture { Picture }
 import ./rules/endings { Ending, clue }
@@ -6,9 +8,11 @@ import ./rules/trail { Trail }
 
 live within_reach = desk.margin.within_reach(desk.drawn)
 
+live found_count = desk.advertised.count(ending => album.has_found(desk.issue_number, ending))
+
 pub view Endings() {
   <section class="margin" aria-label="Endings">
-    <h2>"Endings"</h2>
+    <h2>"Endings "<small>"{@found_count} of {desk.advertised.size}"</small></h2>
     <ul>
       for ending in desk.advertised key ending { <li><Advert ending={ending}/></li> }
     </ul>
@@ -25,8 +29,11 @@ view Advert(ending: Ending) {
     aria-description={if @is_out_of_reach { "Out of reach on this path" } else { none }}
     on.click={desk.hunt(ending)}
   >
-    <Picture subject={:thumbnail(ending)} sharpness={1}/>
+    <Picture subject={:thumbnail(ending)} sharpness={1.0}/>
     <span class="title">{ending.title}</span>
+    if album.has_found(desk.issue_number, ending) {
+      <span class="stamp"><Icon name={icons.check}/><span class="sr-only">" (found)"</span></span>
+    }
   </button>
 }
 

@@ -8,9 +8,11 @@ import ./subject { Subject }
 const inking_ms = 550.0
 
 // `sharpness` is how many pixels the canvas has for each unit of the drawing.
-pub view Picture(subject: Subject, sharpness: Int = 2) {
+pub view Picture(subject: Subject, sharpness: F64 = 2.0) {
   var pen: CanvasRenderingContext2D? = none
   var is_blank = true
+
+  fn pixels(units: Int) -> Int { (F64(units) * sharpness).to_int_clamped(1, Int.max_value()) }
 
   task redraw {
     restart on subject, @pen is none
@@ -23,8 +25,8 @@ pub view Picture(subject: Subject, sharpness: Int = 2) {
 
   <canvas
     class="picture"
-    width={subject.size().0 * sharpness}
-    height={subject.size().1 * sharpness}
+    width={pixels(subject.size().0)}
+    height={pixels(subject.size().1)}
     aria-hidden="true"
     on.mount={@pen = element.get_context("2d")}
   ></canvas>

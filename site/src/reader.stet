@@ -4,6 +4,7 @@ import icons { Icon }
 import router
 import widgets/dialog
 import widgets/toasts
+import ./album
 import ./art/strips { sheet, sheet_size }
 import ./desk
 import ./painter { paint }
@@ -13,8 +14,12 @@ import ./rules/story { hero_after }
 import ./rules/strip { Strip }
 
 var showing: Strip? = none
+var is_new_ending = false
 
-pub fn open(strip: Strip) { @showing = strip }
+pub fn open(strip: Strip, is_discovery: Bool = false) {
+  @showing = strip
+  @is_new_ending = is_discovery
+}
 
 fn close() { @showing = none }
 
@@ -65,6 +70,22 @@ fn draw_another(strip: Strip) {
   close()
 }
 
+fn standing(strip: Strip) -> Text {
+  if not album.strips.has(strip) {
+    return "A strip from issue {strip.draft.issue}. Can you find another ending?"
+  }
+
+  if album.has_failed {
+    return "This browser can't keep your strips, so save this one as a picture."
+  }
+
+  if @is_new_ending {
+    "A new ending! This strip is on your shelf."
+  } else {
+    "This strip is on your shelf."
+  }
+}
+
 pub view Reader() {
   strip = @showing else return
 
@@ -77,10 +98,10 @@ pub view Reader() {
 view Heading(strip: Strip) {
   <div class="heading">
     <div class="ending" role="img" aria-label={last_words(strip.ending)}>
-      <Picture subject={:finale(strip.ending, hero_after(strip.panels()))} sharpness={3}/>
+      <Picture subject={:finale(strip.ending, hero_after(strip.panels()))} sharpness={3.0}/>
     </div>
     <div class="words">
-      <p class="standing">"The end of a story from issue {strip.draft.issue}"</p>
+      <p class="standing">{standing(strip)}</p>
       <h2>{strip.ending.title}</h2>
       <div class="actions">
         <button class="primary" on.click={draw_another(strip)}>

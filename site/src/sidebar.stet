@@ -92,12 +92,12 @@ pub view PipCard() {
 
   <section class="pip" aria-label="Pip">
     if desk.strip is some(strip) {
-      <Picture subject={:finale(strip.ending, @pip)} sharpness={3}/>
+      <Picture subject={:finale(strip.ending, @pip)} sharpness={3.0}/>
       <button class="primary" on.click={reader.open(strip)}>"Read the strip"</button>
     } else {
       // On a phone the panels are too small to read, so the latest one is shown large here.
       if desk.panels.last() is some(panel) {
-        <div class="close-up"><Picture subject={:read(panel)} sharpness={4}/></div>
+        <div class="close-up"><Picture subject={:read(panel)} sharpness={4.0}/></div>
       }
       <div class="portrait"><Picture subject={:portrait(@pip)}/></div>
     }

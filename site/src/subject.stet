@@ -3,7 +3,7 @@ import ./art/art { Art, panel_height, panel_width }
 import ./art/cover { masthead, masthead_height, portrait }
 import ./art/finales { finale, thumbnail, thumbnail_height }
 import ./art/panels { read_panel, unread_panel }
-import ./art/strips { title_card }
+import ./art/strips { frame_count, sheet, sheet_size, title_card }
 import ./art/thread { page_height, page_width, pen_line, signposts }
 import ./painter { Medium }
 import ./rules/endings { Ending }
@@ -19,6 +19,7 @@ pub type Subject =
   | finale(Ending, Hero)
   | thumbnail(Ending)
   | title_card(Strip)
+  | ribbon(Strip)
   | portrait(Hero)
   | masthead
   | signposts(Trail, sound_steps: Int)
@@ -31,6 +32,7 @@ pub fn Subject.art(self) -> Art {
     :finale(ending, pip) => finale(ending, pip)
     :thumbnail(ending) => thumbnail(ending)
     :title_card(strip) => title_card(strip)
+    :ribbon(strip) => sheet(strip, frame_count)
     :portrait(pip) => portrait(pip)
     :masthead => masthead()
     :signposts(drawn, sound_steps) => signposts(drawn, sound_steps)
@@ -42,6 +44,7 @@ pub fn Subject.size(self) -> (Int, Int) {
   match self {
     :signposts(_, _) | :pen_line(_) => (page_width, page_height)
     :thumbnail(_) => (panel_width, thumbnail_height)
+    :ribbon(_) => sheet_size(frame_count)
     :masthead => (panel_width, masthead_height)
     else => (panel_width, panel_height)
   }

@@ -1,0 +1,91 @@
+import json
+import test_tabs { BrowserTab, css, open_blank_tab, open_tab, wait }
+import ./helpers { click_along, open_with_trail, top_billing }
+
+with test_tabs
+
+fn shelved(tab: BrowserTab) -> List<Text> { tab.texts(css(".shelf .label")) }
+
+fn stamped(tab: BrowserTab) -> List<Text> { tab.texts(css(".advert:has(.stamp) .title")) }
+
+fn open_with_shelf(codes: List<Text>) -> BrowserTab {
+  tab = open_blank_tab()
+  tab.store(:local, "strips", "\{\"codes\": {json.encode(codes)}}")
+  tab.visit("/")
+  tab.set_frame_rate(2)
+  tab
+}
+
+test "a finished page is kept once, and stamps its ending in that issue alone" {
+  tab = open_with_trail(top_billing[..15])
+  expect shelved(tab) == [] and tab.texts(css(".margin h2")) == ["Endings 0 of 14"]
+  for standing in ["A new ending! This strip is on your shelf.", "This strip is on your shelf."] {
+    click_along(tab, "65")
+    wait(2s)
+    expect tab.texts(css(".standing")) == [standing]
+    tab.click("Close")
+  }
+
+  tab.reload()
+  expect shelved(tab) == ["Top Billing Issue 1"] and stamped(tab) == ["Top Billing"]
+  expect tab.texts(css(".margin h2")) == ["Endings 1 of 14"]
+  tab.click("Next issue")
+  expect shelved(tab).size == 1 and stamped(tab) == []
+}
+
+// Backward, Pip is soaked at the piano, catches a cold in the rain, and has already seen the
+// doctor.
+test "reversing a finished page tells another story, and keeps that too" {
+  tab = open_with_trail(top_billing[..15])
+  click_along(tab, "5")
+  tab.click("Reverse")
+  expect shelved(tab) == ["Sick in Bed Issue 1", "Top Billing Issue 1"]
+}
+
+test "a strip can be read, removed and put back" {
+  tab = open_with_shelf(["1-{top_billing}"])
+  tab.click("Read Top Billing")
+  expect tab.texts(css("dialog h2")) == ["Top Billing"]
+  tab.click("Close")
+  tab.click("Remove Top Billing")
+  expect shelved(tab) == [] and stamped(tab) == []
+  tab.click("Put it back")
+  expect shelved(tab) == ["Top Billing Issue 1"]
+}
+
+test "a friend's strip earns no stamp" {
+  tab = open_tab("/?strip=1-{top_billing}")
+  expect tab.texts(css(".standing")) == ["A strip from issue 1. Can you find another ending?"]
+  tab.click("Close")
+  expect shelved(tab) == [] and stamped(tab) == []
+}
+
+test "damaged and repeated codes are passed over" {
+  tab = open_with_shelf(["1-0123456789abcdef", "1-{top_billing}", "1-40", "?", "1-{top_billing}"])
+  expect shelved(tab) == ["Top Billing Issue 1"]
+}
+
+test "a long shelf shows its newest strips first" {
+  tab = open_with_shelf(List.filled_by(10, at => "{at + 1}-{top_billing}"))
+  expect tab.texts(css(".shelf small")) == List.filled_by(8, at => "Issue {10 - at}")
+  tab.click("Show older strips (2)")
+  expect shelved(tab).size == 10
+}
+
+test "two tabs that finish pages both keep theirs" {
+  one = open_with_trail(top_billing[..15])
+  other = open_with_trail("fedc89ab7654012")
+  click_along(one, "5")
+  click_along(other, "3")
+  wait(100ms)
+  expect shelved(one).size == 2 and shelved(other) == shelved(one)
+}
+
+test "with storage full, the page doesn't say that a strip was kept" {
+  tab = open_with_trail(top_billing[..15])
+  tab.set_storage_full(true)
+  click_along(tab, "5")
+  wait(2s)
+  expect tab.texts(css(".standing"))
+    == ["This browser can't keep your strips, so save this one as a picture."]
+}
