@@ -27,8 +27,8 @@ pub table clue(ending: Ending) -> Str {
   :king         => "Meet the wind with nothing for it to blow away."
   :wedding      => "Find a ring, and then find Rosa."
   :jail         => "Meet the constable while holding the loot."
-  :sickbed      => "Get wet twice, and keep away from the doctor."
-  :moon         => "One knock on the head hurts. A second one helps."
+  :sickbed      => "See the doctor early, and then walk into the rain already wet."
+  :moon         => "One bump on the head hurts. A second, from the banana peel, helps."
   :stardom      => "Bring an animal to the piano."
   :statue       => "Earn a medal, by catching a thief or saving a cat."
   :island       => "Get the thief's loot, and hold on to it."

@@ -1,5 +1,6 @@
 // Tells the reader why a panel came out as it did.
 import ./hero { Thing }
+import ./script { Event, Scene }
 import ./story { Panel }
 
 // The reason for the last of these panels.
@@ -12,8 +13,19 @@ pub fn reason(panels: [Panel]) -> Text? {
     :feels(feeling) => "Because he arrived feeling {feeling.name}."
     :injuries(_) =>
       "Because of the {latest.arriving.injuries().map(it => it.label).join(" and the ")}."
-    :otherwise => "Nothing that he brought made a difference here."
+    :otherwise => "It's what usually happens.{what_if(latest.scene.event)}"
   }
+}
+
+// One thing that would have brought on another scene, as a nudge for the next reading.
+fn what_if(event: Event) -> Text {
+  for scene in Scene.all {
+    if scene.event == event and scene.cue is :has(thing) {
+      return " The {thing.label} would have changed it."
+    }
+  }
+
+  ""
 }
 
 // When Pip last gained or lost a thing.
