@@ -46,7 +46,7 @@ button:not(.plain):focus-visible { outline: 3px solid var(--yellow); outline-off
 /* The page is as large as it can be with all sixteen panels in the window. */
 .desk {
   --side-width: 228px;
-  --margin-width: clamp(176px, 23dvh, 260px);
+  --margin-width: clamp(186px, 23dvh, 260px);
   --board-width: min(
     max(100dvh - 96px, 520px) * 254 / 214,
     100vw - var(--side-width) - var(--margin-width) - 92px
@@ -69,6 +69,12 @@ button:not(.plain):focus-visible { outline: 3px solid var(--yellow); outline-off
   background: var(--paper);
   color: var(--ink);
   box-shadow: var(--drop);
+}
+
+/* With no room at the side, the margin goes along the bottom of the page. */
+@media (width < 1180px) {
+  .desk { --margin-width: 0px }
+  .sheet { grid-template-columns: var(--board-width) }
 }
 
 @media (width < 1000px) {

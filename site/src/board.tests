@@ -1,5 +1,5 @@
 import test_tabs { BrowserTab, TestColor, css, open_tab, wait }
-import ./helpers { click_along, drag_along, square, trail_shown }
+import ./helpers { click_along, drag_along, open_with_trail, square, trail_shown }
 
 with test_tabs
 
@@ -97,4 +97,26 @@ test "the keyboard picks a start, draws and retraces" {
 
   expect trail_shown(tab) == "5401"
   expect tab.is_focused(square(1))
+}
+
+// The overlay's color at a point of the page, which is 1016 by 856 in the drawing's own units.
+fn signpost_color(tab: BrowserTab, x: F64, y: F64) -> (Int, Int, Int)? {
+  canvas = css(".signposts canvas")
+  scale = tab.bounding_box(canvas).width / 1016.0
+  color = tab.color_at(canvas, x * scale, y * scale)
+  if color.a == 0 { none } else { (color.r, color.g, color.b) }
+}
+
+test "arrows cross just the edges that the trail does, and turn gray in a dead end" {
+  red = (0xe2, 0x3b, 0x3b)
+  gray = (0x5b, 0x61, 0x80)
+  tab = open_with_trail("154")
+  expect signpost_color(tab, 381.0, 204.0) == red
+  expect signpost_color(tab, 254.0, 321.0) == gray
+  expect signpost_color(tab, 254.0, 107.0) is none
+
+  // An arrow's head is wider than its tail, and this one points left.
+  expect signpost_color(tab, 250.0, 312.0) == gray and signpost_color(tab, 266.0, 305.0) is none
+  click_along(tab, "5")
+  expect signpost_color(tab, 254.0, 321.0) is none
 }

@@ -41,8 +41,12 @@ li { margin: 0; min-width: 0 }
   text-align: center;
 }
 
+@media (width < 1180px) {
+  .margin { padding: 0 6px; border: none }
+  ul { grid-template-columns: repeat(auto-fill, minmax(80px, 1fr)) }
+}
+
 @media (width < 1000px) {
   .margin { padding: 10px; border: var(--line); background: var(--paper); color: var(--ink) }
-  ul { grid-template-columns: repeat(auto-fill, minmax(80px, 1fr)) }
   .clue { padding: 8px }
 }

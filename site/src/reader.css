@@ -10,7 +10,7 @@
 }
 
 .heading { position: relative; display: flex; flex-wrap: wrap; gap: 12px 24px; align-items: center; justify-content: center }
-.ending { width: 250px; margin: 4px; rotate: -2deg; box-shadow: var(--drop) }
+.ending { width: 250px; margin: 4px; rotate: -2deg; background: var(--ink); box-shadow: var(--drop) }
 .words { display: grid; gap: 8px }
 .standing { margin: 0; font-weight: 700 }
 h2 { margin: 0; color: var(--red); font-size: clamp(1.9rem, 5vw, 3.4rem); line-height: 1.05 }

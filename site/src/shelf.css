@@ -7,6 +7,7 @@ li { display: grid; grid-template-columns: minmax(0, 1fr) auto; gap: 12px; align
 
 .ribbon {
   display: grid;
+  gap: 0;
   border: var(--line);
   border-radius: 0;
   background: var(--paper);

@@ -57,6 +57,7 @@
 
 .portrait { width: min(100%, 21dvh); margin-inline: auto }
 .close-up { display: none }
+.close-up, .pip > :global(canvas) { width: min(100%, 360px); margin-inline: auto }
 h2 { margin: 0; font-size: 1.05rem; text-align: center }
 .things { display: flex; flex-wrap: wrap; justify-content: center; gap: 4px; margin: 0; padding: 0; list-style: none }
 

@@ -4,7 +4,7 @@ import ./art { Art, circle, group, oval, patch, shape, tube }
 import ./lettering { display }
 import ./pip { pip_and_followers }
 
-pub const masthead_height = 112
+pub const masthead_height = 122
 
 pub fn masthead() -> Art {
   group([

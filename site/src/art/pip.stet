@@ -46,7 +46,6 @@ fn on_his_back(pip: Hero, pose: Pose) -> Art {
     only_if(pip, :balloon, props.balloon(height: y + 98).turned(-8).at(x, y)),
     only_if(pip, :fame, shape("M-8 -51Q-30 -40 -35 -12Q-10 -8 12 -18Z", :purple)),
     only_if(pip, :fame, star().scaled(0.6).at(-25, -18)),
-    only_if(pip, :umbrella, props.furled_umbrella().turned(-52).at(14, -24)),
     only_if(pip, :loot, props.loot().turned(35).at(-27, -44)),
   ])
 }
@@ -85,6 +84,11 @@ fn in_his_hands(pip: Hero, pose: Pose) -> Art {
   (back_x, back_y) = pose.back_hand
   (front_x, front_y) = pose.front_hand
   group([
+    only_if(
+      pip,
+      :umbrella,
+      props.furled_umbrella().scaled(0.8).turned(160).at(front_x, front_y - 4),
+    ),
     only_if(pip, :honey, props.honey().at(back_x, back_y + 12)),
     only_if(pip, :roses, props.roses().turned(-25).at(back_x, back_y)),
     only_if(pip, :sausage, props.sausage().turned(-20).at(front_x + 3, front_y + 2)),
