@@ -7,6 +7,7 @@ import ./story { Panel }
 // Only a draft's code is ever saved, so a strip can't claim an ending that it didn't earn.
 pub type Strip { pub readonly draft: Draft, pub readonly ending: Ending }
   claim @draft.trail.is_finished()
+  claim Issue(@draft.issue).ending(@draft.trail) == @ending
 
 pub fn Strip.of(draft: Draft) -> Strip? {
   claim (result is not none) == draft.trail.is_finished()

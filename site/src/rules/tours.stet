@@ -7,6 +7,7 @@ pub fn all_tours() -> List<Trail> {
   tours_from(Trail())
 }
 
+// The finished trails that begin with `start`.
 fn tours_from(start: Trail) -> List<Trail> {
   decreases cell_count - start.cells.size
   claim terminates
