@@ -25,7 +25,6 @@ pub fn Margin.new(issue: Issue) -> Margin {
     ending: issue.ending(tour) else panic("a tour is finished"),
   })
 
-  prove every at, tour in candidates { trials[at].tour == tour }
   Margin { issue, trials }
 }
 

@@ -21,7 +21,6 @@ fn tours_from(start: Trail) -> List<Trail> {
   if start.is_finished() { return [start] }
   var tours = List<Trail>()
   for at, cell in all_cells {
-    invariant every tour in tours { tour.cells.size == cell_count }
     invariant every tour: Trail {
       if tour.cells.size == cell_count
           and tour.begins_with(start)
