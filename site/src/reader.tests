@@ -1,4 +1,4 @@
-import test_tabs { css, open_tab, role, wait }
+import test_tabs { BrowserTab, css, open_tab, role, wait }
 import ./helpers { click_along, drag_along, open_with_trail, top_billing, trail_shown }
 
 with test_tabs
@@ -60,4 +60,25 @@ test "a strip is saved as a PNG of six panels by three" {
   png = tab.downloads()[0]
   expect png.name == "pip-1-{top_billing}.png" and png.body[1..].starts_with("PNG")
   expect png.body.be32(16) == 3020 and png.body.be32(20) == 1280
+}
+
+// The color of the sky in a picture, at a point near its left edge.
+fn sky(tab: BrowserTab, holder: Str) -> Text {
+  canvas = css("{holder} canvas")
+  scale = tab.bounding_box(canvas).width / 240.0
+  color = tab.color_at(canvas, 6.0 * scale, 118.0 * scale)
+  (color.r << 16 | color.g << 8 | color.b).hex(6)
+}
+
+test "the strip's pictures are the page's, in reading order" {
+  tab = open_with_trail(top_billing)
+  tab.click("Read the strip")
+
+  // The third panel is the pedlar's, which is cream, and the fifth is the wind's, which is blue.
+  expect sky(tab, ".frames li:nth-child(4)") == "fff0b8" and sky(tab, "#cell-1") == "fff0b8"
+  expect sky(tab, ".frames li:nth-child(6)") == "6cc6f2" and sky(tab, "#cell-3") == "6cc6f2"
+
+  // Top Billing is set at night.
+  expect sky(tab, ".ending") == "2f3577" and sky(tab, ".frames li:last-child") == "2f3577"
+  expect sky(tab, ".margin li:nth-child(9)") == "2f3577"
 }

@@ -1,0 +1,19 @@
+import ../rules/hero { Hero }
+import ../rules/script { Scene }
+
+test "a sheet has the title, the panels along the rows in reading order, and then the ending" {
+  strip = Strip.from_code("1-401237bfedc89a65") else panic("that's a finished trail")
+  :layers(parts) = sheet(strip, 6) else panic("a sheet is a group")
+  panels = strip.panels()
+  expect parts.size == 19 and panels[5].scene == Scene.slipped
+  expect parts[1] == title_card(strip).at(10, 10)
+  expect parts[2] == read_panel(panels[0]).at(260, 10)
+  expect parts[7] == read_panel(panels[5]).at(10, 220)
+
+  pip = Hero {
+    things: [:door_key, :dog, :umbrella, :medal, :fame, :balloon, :coin, :honey, :ring],
+    feeling: :cheerful,
+  }
+
+  expect parts[18] == finale(:stardom, pip).at(1260, 430)
+}
