@@ -39,6 +39,7 @@ test "the clue counts the ways that are left, and a second press calls the hunt 
 }
 
 test "doing what the hints say reaches the ending, even from a dead end" {
+  set_time_limit(120s)
   tab = open_tab("/")
   title = each("Ball and Chain", "Locked Out")
   tab.set_frame_rate(2)

@@ -30,7 +30,6 @@ fn tours_from(start: Trail) -> List<Trail> {
     }
 
     longer = start.then(cell) else continue
-
     tours.append(tours_from(longer))
   }
 
