@@ -40,5 +40,14 @@ pub table clue(ending: Ending) -> Str {
 pub fn ending_for(pip: Hero) -> Ending {
   claim result.cues.all(cue => cue.fits(pip))
 
+  // If a story fits two endings, it gets the one that's listed first.
+  claim every other: Ending {
+    if other.cues.all(cue => cue.fits(pip)) { Int(result) <= Int(other) }
+  }
+
+  // Pip is never let in without his key, or shut out while he has it.
+  claim if result == :home { pip.has(:door_key) }
+  claim if result == :locked_out { not pip.has(:door_key) }
+
   Ending.all.first_where(ending => ending.cues.all(cue => cue.fits(pip))) else :home
 }

@@ -62,6 +62,9 @@ pub fn Margin.advertised(self) -> List<Ending> {
     result.has(ending) == any tour: Trail { @issue.ending(tour) == ending }
   }
 
+  // The page says that the ending listed first wins, so the margin keeps the table's order.
+  claim every at in 1..result.size { Int(result[at - 1]) < Int(result[at]) }
+
   @within_reach(Trail())
 }
 

@@ -146,6 +146,11 @@ pub fn scene_for(event: Event, pip: Hero) -> Scene {
   claim never panics
   claim result.event == event and result.cue.fits(pip)
 
+  // If two of the event's scenes fit, the one that's listed first plays.
+  claim every other: Scene {
+    if other.event == event and other.cue.fits(pip) { Int(result) <= Int(other) }
+  }
+
   prove any scene: Scene { scene.event == event and scene.cue == :otherwise }
   prove every scene: Scene { Scene.all[Int(scene)] == scene }
   Scene.all.first_where(scene => scene.event == event and scene.cue.fits(pip))
