@@ -21,6 +21,20 @@ test "a reload comes back to the same issue and trail" {
   expect tab.is_visible("Issue 2") and trail_shown(tab) == "a95"
 }
 
+// rules/published.tests pins every arrangement in native code. The page shuffles in JavaScript.
+test "the last issue has the arrangement that it was published with" {
+  tab = open_blank_tab()
+  tab.store(:local, "draft", "999-")
+  tab.visit("/")
+  expect tab.is_visible("Issue 999") and tab.is_disabled("Next issue")
+  expect List.filled_by(16, cell => tab.name_of(square(cell))) == [
+    "A kiss", "The pedlar", "Bees", "A cat up a tree",
+    "A wishing well", "A thief", "A gust of wind", "A rose garden",
+    "Rain", "The butcher", "A dog", "The constable",
+    "A dropped key", "A banana peel", "A piano", "The doctor",
+  ]
+}
+
 test "a saved trail that breaks the rules is dropped" {
   tab = open_blank_tab()
   tab.store(:local, "draft", "2-05")

@@ -35,7 +35,7 @@ pub fn Cue.fits(self, pip: Hero) -> Bool {
 }
 
 // Of an event's scenes, the first whose cue fits is the one that plays. A scene with no feeling
-// leaves Pip feeling as he did.
+// leaves Pip feeling as he did. Kept strips are retold from this, so published.tests pins each row.
 pub table Scene | event: Event | cue: Cue | gains: List<Thing> | loses: List<Thing>
     | feeling: Feeling? {
   singing_in_rain   | :rain      | :feels(:smitten)  | []                    | []                            | none
