@@ -29,16 +29,10 @@ pub live margin = Margin(Issue(@issue_number))
 pub live panels = @margin.issue.read(@drawn)
 pub live strip = Strip.of(@draft)
 pub live advertised = @margin.advertised()
+pub live sound_steps = @margin.sound_steps(@drawn)
 
 // The hunt is off in an issue that doesn't have that ending.
 pub live hunted = @advertised.first_where(ending => ending == @chosen_ending)
-
-// How many of the trail's panels can stay if it's ever to be finished.
-pub live sound_steps = if @margin.hint(@drawn, none) is some(:back_up(keep)) {
-  keep
-} else {
-  @drawn.cells.size
-}
 
 // The panel that a hint says to press, if there's one showing.
 pub live hinted_cell: Cell? = match @remark {

@@ -72,11 +72,55 @@ pub fn Margin.advertised(self) -> List<Ending> {
 pub type Hint = step_to(Cell) | back_up(keep: Size) | arrived
 
 // With no ending to hunt, any way of finishing will do.
+spec fn is_goal(issue: Issue, tour: Trail, hunted: Ending?) -> Bool {
+  tour.cells.size == cell_count and (hunted is none or issue.ending(tour) == hunted)
+}
+
+// Whether some way of going on from these panels gets what's hunted.
+spec fn leads_to(issue: Issue, start: [Cell], hunted: Ending?) -> Bool {
+  any tour: Trail {
+    start.is_prefix_of(tour.cells) and is_goal(issue, tour, hunted)
+  }
+}
+
 pub fn Margin.hint(self, drawn: Trail, hunted: Ending?) -> Hint? {
+  claim (result is not none) == leads_to(@issue, [], hunted)
+  claim if result is some(:arrived) { is_goal(@issue, drawn, hunted) }
+  claim if result is some(:step_to(cell)) { leads_to(@issue, drawn.cells + [cell], hunted) }
+
+  // Backing up goes far enough, and takes back no more than it has to.
+  claim if result is some(:back_up(keep)) {
+    keep < drawn.cells.size
+      and leads_to(@issue, drawn.cells[..keep], hunted)
+      and not leads_to(@issue, drawn.cells[..keep + 1], hunted)
+  }
+
+  // Nobody is told to take a step that's refused, or to give up a trail that would have got there.
+  claim if result is some(:step_to(cell)) { drawn.then(cell) is not none }
+  claim if result is some(:back_up(_)) { not leads_to(@issue, drawn.cells, hunted) }
+
   candidates =
     @trials.filter(trial => hunted is none or hunted == trial.ending).map(trial => trial.tour)
   closest = try candidates.max_by(tour => tour.shared_start(drawn))
+  prove is_goal(@issue, closest, hunted)
   shared = closest.shared_start(drawn)
   if shared < drawn.cells.size { return :back_up(shared) }
+  prove if drawn.is_finished() {
+    identical(closest, drawn)
+  } else {
+    (drawn.cells + [closest.cells[shared]]).is_prefix_of(closest.cells)
+  }
+
   if drawn.is_finished() { :arrived } else { :step_to(closest.cells[shared]) }
+}
+
+// How many of a trail's panels can stay if it's ever to be finished. Fewer than all is a dead end.
+pub fn Margin.sound_steps(self, drawn: Trail) -> Size {
+  claim result <= drawn.cells.size
+  claim every count in 0..=drawn.cells.size {
+    leads_to(@issue, drawn.cells[..count], none) == (count <= result)
+  }
+
+  proof trail.some_trail_is_finished()
+  if @hint(drawn, none) is some(:back_up(keep)) { keep } else { drawn.cells.size }
 }

@@ -17,6 +17,15 @@ test "a trail that has cut off a corner can reach no ending" {
   expect margin.hint(trail_of("1548"), none) == :back_up(2)
 }
 
+test "a dead end begins at the first panel from which the page can't be finished" {
+  margin = Margin(Issue(1))
+  for (code, sound) in [("", 0), ("5", 1), ("15", 2), ("154", 2), ("1548", 2), ("0154", 4)] {
+    expect margin.sound_steps(trail_of(code)) == sound
+  }
+
+  expect margin.sound_steps(trail_of("0123765489abfedc")) == 16
+}
+
 test "following the hints from anywhere reaches the hunted ending" (
   number: IssueNumber,
   hunted: Ending,

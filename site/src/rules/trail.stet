@@ -65,6 +65,14 @@ pub fn Trail.is_finished(self) -> Bool {
   @cells.size == cell_count
 }
 
+// The claims about every finished trail aren't empty, since there is one.
+pub proof fn some_trail_is_finished() {
+  claim any tour: Trail { tour.cells.size == cell_count }
+
+  snake = Trail { cells: [0, 1, 2, 3, 7, 6, 5, 4, 8, 9, 10, 11, 15, 14, 13, 12] }
+  prove snake.cells.size == cell_count
+}
+
 pub fn Trail.can_step_to(self, cell: Cell) -> Bool {
   last = @cells.last() else return true
   share_an_edge(last, cell) and not @cells.has(cell)
@@ -88,11 +96,17 @@ pub fn Trail.first(self, count: Size) -> Trail {
 }
 
 pub fn Trail.begins_with(self, start: Trail) -> Bool {
+  claim result == start.cells.is_prefix_of(@cells)
+
   start.cells.size <= @cells.size and @cells[..start.cells.size] == start.cells
 }
 
 // How many panels two trails visit together before they part.
 pub fn Trail.shared_start(self, other: Trail) -> Size {
+  claim result <= @cells.size and result <= other.cells.size
+  claim @cells[..result] == other.cells[..result]
+  claim result == @cells.size or result == other.cells.size or @cells[result] != other.cells[result]
+
   shorter = min(@cells.size, other.cells.size)
   for at in 0..shorter {
     if @cells[at] != other.cells[at] { return at }
