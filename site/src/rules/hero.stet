@@ -39,7 +39,13 @@ pub const setting_out = Hero { things: [:hat, :door_key, :coin], feeling: :calm 
 
 pub fn Hero.has(self, thing: Thing) -> Bool { @things.has(thing) }
 
-pub fn Hero.injuries(self) -> List<Thing> { @things.filter(thing => thing.kind == :injury) }
+pub fn Hero.injuries(self) -> List<Thing> {
+  claim every thing: Thing {
+    result.has(thing) == (@things.has(thing) and thing is :bite | :bump | :sting | :cold)
+  }
+
+  @things.filter(thing => thing.kind == :injury)
+}
 
 pub fn Hero.without(self, things: [Thing]) -> Hero {
   Hero { ..self, things: @things.filter(thing => not things.has(thing)) }

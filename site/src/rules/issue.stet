@@ -1,7 +1,8 @@
 // An issue of the comic is one arrangement of the sixteen events on the page.
 import random
 import ./endings { Ending, ending_for }
-import ./script { Event }
+import ./hero { setting_out }
+import ./script { Event, scene_for }
 import ./story { Panel, hero_after, tell }
 import ./trail { Cell, Trail, cell_count }
 
@@ -31,12 +32,23 @@ pub fn Issue.read(self, trail: Trail) -> List<Panel> {
   claim result.size == trail.cells.size
   claim every at, cell in trail.cells { result[at].scene.event == @event_at(cell) }
 
+  // Pip comes to each panel just as he left the one before, and the script decides the rest.
+  claim every at, panel in result {
+    panel.arriving == if at == 0 { setting_out } else { result[at - 1].leaving }
+  }
+
+  claim every at, panel in result {
+    panel.scene == scene_for(@events[trail.cells[at]], panel.arriving)
+      and panel.leaving == panel.scene.played_by(panel.arriving)
+  }
+
   tell(trail.cells.map(cell => @event_at(cell)))
 }
 
 // A story has no ending until its trail is finished.
 pub fn Issue.ending(self, trail: Trail) -> Ending? {
   claim (result is not none) == trail.is_finished()
+  claim if result is some(ending) { ending == ending_for(@read(trail)[cell_count - 1].leaving) }
 
   if trail.is_finished() { ending_for(hero_after(@read(trail))) } else { none }
 }

@@ -164,6 +164,8 @@ pub fn Scene.played_by(self, pip: Hero) -> Hero {
     result.has(thing) == (@gains.has(thing) or (pip.has(thing) and not @loses.has(thing)))
   }
 
+  claim result.feeling == if @feeling is some(feeling) { feeling } else { pip.feeling }
+
   kept = pip.without(@loses)
   Hero {
     things: kept.things + @gains.filter(thing => not kept.has(thing)),
