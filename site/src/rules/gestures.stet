@@ -3,13 +3,31 @@ import ./trail { Cell, Trail, cell_at, side }
 
 // A press goes back to a panel that has been read, or on to a new one. It's none if it can't.
 pub fn after_press(drawn: Trail, cell: Cell) -> Trail? {
+  claim (result is not none) == (drawn.cells.has(cell) or drawn.then(cell) is not none)
   claim if result is some(trail) { trail.cells.last() == cell }
+
+  // The panels before the one that's pressed stay as they were.
+  claim if result is some(trail) {
+    if drawn.cells.has(cell) {
+      trail.cells.is_prefix_of(drawn.cells)
+    } else {
+      trail.cells == drawn.cells + [cell]
+    }
+  }
 
   if drawn.cells.find(cell) is some(at) { drawn.first(at + 1) } else { drawn.then(cell) }
 }
 
 // A drag goes on to a new panel, or back by one.
 pub fn after_drag(drawn: Trail, cell: Cell) -> Trail {
+  spec is_retracing = drawn.cells.size >= 2 and drawn.cells[drawn.cells.size - 2] == cell
+  claim if is_retracing {
+    result.cells + [drawn.cells[drawn.cells.size - 1]] == drawn.cells
+  }
+
+  claim if drawn.then(cell) is not none { result.cells == drawn.cells + [cell] }
+  claim if not is_retracing and drawn.then(cell) is none { result == drawn }
+
   // A hand that strays over an early panel never wipes out the story since then.
   claim result.cells.size >= drawn.cells.size - 1
 

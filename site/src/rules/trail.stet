@@ -33,6 +33,18 @@ pub fn share_an_edge(a: Cell, b: Cell) -> Bool {
 pub fn neighbor(cell: Cell, direction: Direction) -> Cell? {
   claim if result is some(other) { share_an_edge(cell, other) }
 
+  // Each panel next door is reached by its own direction.
+  claim every other: Cell {
+    (result == other)
+      == (share_an_edge(cell, other)
+        and other - cell == match direction {
+          :up => -4
+          :down => 4
+          :left => -1
+          :right => 1
+        })
+  }
+
   match direction {
     :up => cell_at(column(cell), row(cell) - 1)
     :down => cell_at(column(cell), row(cell) + 1)
@@ -56,6 +68,7 @@ pub fn Trail.new() -> Trail {
 pub fn Trail.is_finished(self) -> Bool {
   // Since no panel is visited twice, a finished trail visits each one exactly once.
   claim result == (every cell in all_cells { @cells.has(cell) })
+  claim result == (@cells.size == 16)
 
   proof pigeonhole(@cells, cell => cell, all_cells)
   prove if every cell in all_cells { @cells.has(cell) } { @cells.size >= cell_count } by {
