@@ -1,5 +1,9 @@
+import ../rules/draft { Draft }
 import ../rules/hero { Hero }
+import ../rules/issue { Issue }
+import ../rules/margin { Margin }
 import ../rules/script { Scene }
+import ../rules/trail { Trail }
 
 test "a sheet has the title, the panels along the rows in reading order, and then the ending" {
   strip = Strip.from_code("1-401237bfedc89a65") else panic("that's a finished trail")
@@ -16,4 +20,15 @@ test "a sheet has the title, the panels along the rows in reading order, and the
   }
 
   expect parts[18] == finale(:stardom, pip).at(1260, 430)
+}
+
+// The lettering panics at a character that it doesn't have.
+test "a strip can be drawn for every ending, and with every digit in its issue" {
+  for number in [1, 203, 456, 789] {
+    ways = Margin(Issue(number))
+    for ending in ways.advertised() {
+      draft = Draft { issue: number, trail: ways.ways_to(ending, Trail())[0] }
+      expect sheet(Strip.of(draft) else panic("a tour is finished"), 6) is :layers(_)
+    }
+  }
 }

@@ -11,6 +11,14 @@ test "every issue has endings enough to hunt" {
   for number in 1..=issue.last_issue { expect Margin(Issue(number)).advertised().size >= 8 }
 }
 
+// The claim on `ways_to` says which tours are there, and not that each is there just once.
+test "the ways to each ending are counted once" {
+  margin = Margin(Issue(each(1, 9, 999)))
+  for (code, tours) in [("", 552), ("0", 52), ("1", 25), ("5", 36), ("401237bfedc89a65", 1)] {
+    expect Ending.all.sum(ending => margin.ways_to(ending, trail_of(code)).size) == tours
+  }
+}
+
 test "a trail that has cut off a corner can reach no ending" {
   margin = Margin(Issue(1))
   expect margin.within_reach(trail_of("1548")).is_empty()
