@@ -28,8 +28,8 @@ pub fn keep(strip: Strip) {
 pub action discard(strip: Strip) {
   overlap if running
 
-  code = strip.code()
-  @saved.change(it => it.codes.retain(other => other != code))
+  // A code has more than one spelling, as with "01-…", and the shelf shows any of them.
+  @saved.change(it => it.codes.retain(code => Strip.from_code(code) != strip))
   if await toasts.show_with_button("{strip.ending.title} is off the shelf.", "Put it back") {
     keep(strip)
   }

@@ -65,6 +65,13 @@ test "damaged and repeated codes are passed over" {
   expect shelved(tab) == ["Top Billing Issue 1"]
 }
 
+test "a strip is removed however its code was spelled, and the others stay" {
+  tab = open_with_shelf(["01-{top_billing.upper_ascii()}", "5-73210456a98cdefb", "1-{top_billing}"])
+  expect shelved(tab) == ["Top Billing Issue 1", "Sick in Bed Issue 5"]
+  tab.click("Remove Top Billing")
+  expect shelved(tab) == ["Sick in Bed Issue 5"]
+}
+
 test "a long shelf shows its newest strips first" {
   tab = open_with_shelf(List.filled_by(10, at => "{at + 1}-{top_billing}"))
   expect tab.texts(css(".shelf small")) == List.filled_by(8, at => "Issue {10 - at}")
