@@ -23,8 +23,12 @@ fn put_down(event: PointerEvent) {
   if event.button != 0 or is_second_finger { return }
   spot = spot_of(event)
   cell = spot.cell() else return
+  was_finished = desk.drawn.is_finished()
   desk.press(cell)
-  if desk.remark != :refused { @stroke = Stroke { pointer: event.id, spot } }
+
+  // As in `move`, a slip of the hand mustn't take back the ending that this press has just reached.
+  has_just_finished = desk.drawn.is_finished() and not was_finished
+  if desk.remark != :refused and not has_just_finished { @stroke = Stroke { pointer: event.id, spot } }
 }
 
 fn move(event: PointerEvent) {

@@ -26,6 +26,17 @@ test "a drag stops at the last panel" {
   expect trail_shown(tab) == top_billing
 }
 
+test "a press on the last panel doesn't start a drag that could take the ending back" {
+  tab = open_with_trail(top_billing[..15])
+  drag_along(tab, "56")
+  expect trail_shown(tab) == top_billing
+
+  // A drag that starts on a page that's already finished is meant.
+  tab.pointer_up()
+  drag_along(tab, "56")
+  expect trail_shown(tab) == top_billing[..15]
+}
+
 test "the strip doesn't come up if the last step is taken back at once" {
   tab = open_with_trail(top_billing[..15])
   click_along(tab, "5")
