@@ -1,0 +1,151 @@
+// The claims stop at the rules, and the views could still show the wrong value. So this plays the
+// page beside a plain model, and reads it all back after each step. The model takes from the rules
+// just the story of a path, and works out everything else in its own way.
+import random { Rng }
+import test_tabs { BrowserTab, css, open_blank_tab }
+import ./helpers { square }
+import ./rules/captions { caption }
+import ./rules/endings { Ending }
+import ./rules/issue { Issue }
+import ./rules/story { Panel, hero_after }
+import ./rules/trail { Trail }
+
+with test_tabs
+
+data Sheet { number: Int, path: List<Int> }
+data Model { now: Sheet, earlier: List<Sheet> = [], shelf: List<Sheet> = [] }
+
+fn open_steps(path: [Int]) -> List<Int> {
+  cells = List.filled_by(16, cell => cell)
+  end = path.last() else return cells
+  cells.filter(
+    cell => (cell % 4 - end % 4).abs() + (cell / 4 - end / 4).abs() == 1 and not path.has(cell)
+  )
+}
+
+fn completions(path: List<Int>) -> List<List<Int>> {
+  if path.size == 16 { return [path] }
+  open_steps(path).flat_map(cell => completions(path + [cell]))
+}
+
+fn digits(path: [Int]) -> Text { path.map(cell => cell.hex(1)).join("") }
+
+fn panels_of(number: Int, path: [Int]) -> List<Panel> {
+  Issue(number).read(Trail.from_code(digits(path)) else panic("the model broke a rule"))
+}
+
+fn ending_of(number: Int, path: [Int]) -> Ending {
+  endings.ending_for(hero_after(panels_of(number, path)))
+}
+
+fn titles_reached(number: Int, start: List<Int>) -> List<Text> {
+  reached = completions(start).map(path => ending_of(number, path))
+  Ending.all.filter(ending => reached.has(ending)).map(ending => "{ending.title}")
+}
+
+fn Model.go_to(edit self, next: Sheet) {
+  if next == @now { return }
+  @earlier.push(@now)
+  @now = next
+  if next.path.size == 16 and not @shelf.has(next) { @shelf.insert(0, next) }
+}
+
+fn Model.draw(edit self, path: List<Int>) { @go_to(Sheet { number: @now.number, path }) }
+
+fn Sheet.label(self, cell: Int) -> Text {
+  title = Issue(@number).event_at(cell).title
+  at = @path.find(cell) else return title
+
+  // The model is told nothing of the panels after this one.
+  "{at + 1}. {title}: {caption(panels_of(@number, @path[..at + 1])[at].scene)}"
+}
+
+fn Sheet.prompt(self) -> Text {
+  if @path.size == 16 { return "The end: {ending_of(@number, @path).title}" }
+  if @path.is_empty() { return "Start on any panel." }
+  var sound = @path.size
+  while completions(@path[..sound]).is_empty() { sound -= 1 }
+  if sound < @path.size { "Go back to panel {sound}." } else { "{sound} of 16 panels read." }
+}
+
+fn expect_shown(tab: BrowserTab, model: Model) {
+  Sheet { number, path } = model.now
+  for cell in 0..16 { expect tab.name_of(square(cell)) == model.now.label(cell) }
+  expect tab.texts(css(".issues span")) == ["Issue {number}"]
+  expect tab.has_text(css(".prompt"), model.now.prompt())
+  expect tab.texts(css(".advert .title")) == titles_reached(number, [])
+  expect tab.texts(css(".advert:not(.out-of-reach) .title")) == titles_reached(number, path)
+
+  pip = hero_after(panels_of(number, path))
+  expect tab.texts(css(".pip h2")) == ["Pip feels {pip.feeling.name}"]
+  expect tab.texts(css(".things li")) == pip.things.map(thing => "{thing.label}")
+  expect tab.texts(css(".shelf .label"))
+    == model.shelf.map(kept => "{ending_of(kept.number, kept.path).title} Issue {kept.number}")
+}
+
+type Move = step_on | step_well | press_earlier | backspace | reverse | undo | reload | next_issue
+
+fn make(move: Move, tab: BrowserTab, edit model: Model, edit rng: Rng) {
+  Sheet { number, path } = copy model.now
+  match move {
+    :step_on | :step_well => {
+      steps = open_steps(path)
+        .filter(cell => move == :step_on or not completions(path + [cell]).is_empty())
+      cell = rng.choice(steps) else return
+      tab.click(square(cell))
+      model.draw(path + [cell])
+    }
+    :press_earlier => if path.size > 0 {
+      at = max(path.size - 2 - rng.below(4), 0)
+      tab.click(square(path[at]))
+      model.draw(path[..at + 1])
+    }
+    :backspace => if path.last() is some(end) {
+      tab.press_in(square(end), "backspace")
+      model.draw(path[..path.size - 1])
+    }
+    :reverse => if path.size > 1 {
+      tab.click("Reverse")
+      model.draw(path.reversed())
+    }
+    :undo => {
+      tab.press("ctrl+z")
+      if model.earlier.pop() is some(before) { model.now = before }
+    }
+    :reload => {
+      tab.reload()
+      model.earlier.clear()
+    }
+    :next_issue => {
+      tab.click("Next issue")
+      model.go_to(Sheet { number: number + 1, path: [] })
+    }
+  }
+}
+
+test "the page shows what a plain model does, after every move" {
+  set_time_limit(180s)
+
+  // The ninth issue, which this goes on to from the eighth, lacks an ending.
+  number = each(8, 500)
+  var rng = random.new(number)
+  tour = rng.choice(completions([])) else panic("a page can be finished")
+  var model = Model { now: Sheet { number, path: tour[..14] } }
+  tab = open_blank_tab()
+  tab.set_reduced_motion(true)
+  tab.store(:local, "draft", "{number}-{digits(model.now.path)}")
+  tab.visit("/")
+
+  // After finishing the page, it makes each kind of move three times, in any order.
+  var moves: List<Move> =
+    Move.all.filter(move => move != :next_issue).flat_map(move => [move, move, move])
+  rng.shuffle(edit moves)
+  for move in [Move.step_well, :step_well, :reverse]
+      + moves
+      + [:next_issue, :step_on, :undo, :undo] {
+    make(move, tab, edit model, edit rng)
+    expect_shown(tab, model)
+  }
+
+  expect model.shelf.size >= 2
+}
