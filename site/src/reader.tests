@@ -1,4 +1,4 @@
-import test_tabs { BrowserTab, css, open_tab, role, wait }
+import test_tabs { BrowserTab, TestColor, css, open_tab, role, wait }
 import ./helpers { click_along, drag_along, open_with_trail, top_billing, trail_shown }
 
 with test_tabs
@@ -92,4 +92,36 @@ test "the strip's pictures are the page's, in reading order" {
   // Top Billing is set at night.
   expect sky(tab, ".ending") == "2f3577" and sky(tab, ".frames li:last-child") == "2f3577"
   expect sky(tab, ".margin li:nth-child(9)") == "2f3577"
+}
+
+// Colors from the middles of some pixels of a picture's canvas, which is 480 by 400. They include a
+// row across the caption, since that's different in every scene.
+fn swatches(tab: BrowserTab, holder: Str) -> List<TestColor> {
+  canvas = css("{holder} canvas")
+  size = tab.bounding_box(canvas)
+  spots = List.filled_by(12, at => (190 + at * 9, 26)) + [(120, 300), (240, 220), (360, 280)]
+  spots.map(
+    ((x, y)) => tab.color_at(
+      canvas,
+      size.width * (F64(x) + 0.5) / 480.0,
+      size.height * (F64(y) + 0.5) / 400.0,
+    )
+  )
+}
+
+test "once a page is reversed, each of its canvases shows that panel of the new strip" {
+  set_time_limit(120s)
+  tab = open_with_trail(top_billing)
+  before = swatches(tab, "#cell-0")
+  tab.click("Reverse")
+  wait(2s)
+  var seen = List<List<TestColor>>()
+  for at, digit in "56a98cdefb732104".bytes {
+    cell = digit.to_digit(16) else panic("that's a panel")
+    colors = swatches(tab, "#cell-{cell}")
+    expect colors == swatches(tab, ".frames li:nth-child({at + 2})") and not seen.has(colors)
+    seen.push(colors)
+  }
+
+  expect not seen.has(before)
 }
