@@ -28,7 +28,9 @@ fn put_down(event: PointerEvent) {
 
   // As in `move`, a slip of the hand mustn't take back the ending that this press has just reached.
   has_just_finished = desk.drawn.is_finished() and not was_finished
-  if desk.remark != :refused and not has_just_finished { @stroke = Stroke { pointer: event.id, spot } }
+  if desk.remark != :refused and not has_just_finished {
+    @stroke = Stroke { pointer: event.id, spot }
+  }
 }
 
 fn move(event: PointerEvent) {

@@ -51,4 +51,6 @@ test "an ending that no path in an issue reaches isn't advertised or hunted ther
   tab.click("Next issue")
   expect tab.count(css(".advert")) == 13 and not tab.is_visible("Locked Out")
   expect not tab.has_text(css(".clue"), "Lose the key")
+  tab.click("Hint")
+  expect tab.has_text(css(".prompt"), "To finish, try ") and tab.count(css(".hinted")) == 1
 }

@@ -1,5 +1,5 @@
 import test_tabs { BrowserTab, css, open_tab }
-import ./helpers { click_along }
+import ./helpers { click_along, open_with_trail, top_billing }
 
 with test_tabs
 
@@ -65,4 +65,22 @@ test "a hint names its panel, and goes once the trail changes" {
   expect tab.name_of(css(".hinted")) == "A banana peel"
   tab.click("Undo")
   expect tab.count(css(".hinted")) == 0
+}
+
+test "a hint to go back names and marks the last panel that can stay" {
+  tab = open_with_trail("1548")
+  tab.click("Hint")
+  expect tab.texts(css(".prompt")) == ["To finish, go back to panel 2."]
+  expect tab.attribute(css(".hinted"), "id") == "cell-5"
+}
+
+test "on a finished page, a hint says whether the hunt is over" {
+  tab = open_with_trail(top_billing)
+  tab.click("Top Billing")
+  tab.click("Hint")
+  expect tab.texts(css(".prompt")) == ["You made it! Pick another ending in the margin to hunt."]
+  expect tab.count(css(".hinted")) == 0
+  tab.click("Doing Time")
+  tab.click("Hint")
+  expect tab.texts(css(".prompt"))[0].starts_with("For Doing Time, ")
 }

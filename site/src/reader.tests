@@ -73,13 +73,16 @@ test "a strip is saved as a PNG of six panels by three" {
   expect png.body.be32(16) == 3020 and png.body.be32(20) == 1280
 }
 
-// The color of the sky in a picture, at a point near its left edge.
-fn sky(tab: BrowserTab, holder: Str) -> Text {
+// The color at a point of a picture, which is 240 by 200 in the drawing's own units.
+fn paint_at(tab: BrowserTab, holder: Str, x: F64, y: F64) -> Text {
   canvas = css("{holder} canvas")
   scale = tab.bounding_box(canvas).width / 240.0
-  color = tab.color_at(canvas, 6.0 * scale, 118.0 * scale)
+  color = tab.color_at(canvas, x * scale, y * scale)
   (color.r << 16 | color.g << 8 | color.b).hex(6)
 }
+
+// The color of the sky in a picture, at a point near its left edge.
+fn sky(tab: BrowserTab, holder: Str) -> Text { paint_at(tab, holder, 6.0, 118.0) }
 
 test "the strip's pictures are the page's, in reading order" {
   tab = open_with_trail(top_billing)
@@ -92,6 +95,25 @@ test "the strip's pictures are the page's, in reading order" {
   // Top Billing is set at night.
   expect sky(tab, ".ending") == "2f3577" and sky(tab, ".frames li:last-child") == "2f3577"
   expect sky(tab, ".margin li:nth-child(9)") == "2f3577"
+}
+
+test "each picture of the ending has Pip as the last panel left him, with his red balloon" {
+  tab = open_with_trail(top_billing)
+  tab.click("Read the strip")
+  for holder in [".ending", ".frames li:last-child", ".pip"] {
+    expect paint_at(tab, holder, 33.0, 73.0) == "e23b3b"
+  }
+}
+
+test "a phone's close-up is of the latest panel" {
+  tab = open_with_trail(top_billing[..4])
+  tab.resize(390, 800)
+  click_along(tab, "3")
+  wait(2s)
+  expect sky(tab, ".close-up") == "6cc6f2"
+  click_along(tab, "1")
+  wait(2s)
+  expect sky(tab, ".close-up") == "fff0b8"
 }
 
 // Colors from the middles of some pixels of a picture's canvas, which is 480 by 400. They include a

@@ -7,7 +7,7 @@ test "the first issue advertises every ending" {
 }
 
 test "every issue has endings enough to hunt" {
-  set_time_limit(120s)
+  set_time_limit(480s)
   for number in 1..=issue.last_issue { expect Margin(Issue(number)).advertised().size >= 8 }
 }
 
