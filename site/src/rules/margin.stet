@@ -104,6 +104,12 @@ pub fn Margin.hint(self, drawn: Trail, hunted: Ending?) -> Hint? {
   closest = try candidates.max_by(tour => tour.shared_start(drawn))
   prove is_goal(@issue, closest, hunted)
   shared = closest.shared_start(drawn)
+
+  // No goal keeps to the drawn trail for longer than the closest does.
+  prove every tour: Trail {
+    if is_goal(@issue, tour, hunted) { candidates.has(tour) and tour.shared_start(drawn) <= shared }
+  }
+
   if shared < drawn.cells.size { return :back_up(shared) }
   prove if drawn.is_finished() {
     identical(closest, drawn)
