@@ -3,6 +3,7 @@ import ./trail { Cell, Trail, cell_at, side }
 
 // A press goes back to a panel that has been read, or on to a new one. It's none if it can't.
 pub fn after_press(drawn: Trail, cell: Cell) -> Trail? {
+  claim never panics
   claim (result is not none) == (drawn.cells.has(cell) or drawn.then(cell) is not none)
   claim if result is some(trail) { trail.cells.last() == cell }
 
@@ -20,6 +21,7 @@ pub fn after_press(drawn: Trail, cell: Cell) -> Trail? {
 
 // A drag goes on to a new panel, or back by one.
 pub fn after_drag(drawn: Trail, cell: Cell) -> Trail {
+  claim never panics
   spec is_retracing = drawn.cells.size >= 2 and drawn.cells[drawn.cells.size - 2] == cell
   claim if is_retracing {
     result.cells + [drawn.cells[drawn.cells.size - 1]] == drawn.cells

@@ -29,6 +29,7 @@ pub fn Issue.event_at(self, cell: Cell) -> Event { @events[cell] }
 
 // The panels along a trail, in the order that they're read.
 pub fn Issue.read(self, trail: Trail) -> List<Panel> {
+  claim never panics
   claim result.size == trail.cells.size
   claim every at, cell in trail.cells { result[at].scene.event == @event_at(cell) }
 
@@ -47,6 +48,7 @@ pub fn Issue.read(self, trail: Trail) -> List<Panel> {
 
 // A story has no ending until its trail is finished.
 pub fn Issue.ending(self, trail: Trail) -> Ending? {
+  claim never panics
   claim (result is not none) == trail.is_finished()
   claim if result is some(ending) { ending == ending_for(@read(trail)[cell_count - 1].leaving) }
 

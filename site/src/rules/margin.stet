@@ -84,6 +84,7 @@ spec fn leads_to(issue: Issue, start: [Cell], hunted: Ending?) -> Bool {
 }
 
 pub fn Margin.hint(self, drawn: Trail, hunted: Ending?) -> Hint? {
+  claim never panics
   claim (result is not none) == leads_to(@issue, [], hunted)
   claim if result is some(:arrived) { is_goal(@issue, drawn, hunted) }
   claim if result is some(:step_to(cell)) { leads_to(@issue, drawn.cells + [cell], hunted) }
@@ -122,6 +123,7 @@ pub fn Margin.hint(self, drawn: Trail, hunted: Ending?) -> Hint? {
 
 // How many of a trail's panels can stay if it's ever to be finished. Fewer than all is a dead end.
 pub fn Margin.sound_steps(self, drawn: Trail) -> Size {
+  claim never panics
   claim result <= drawn.cells.size
   claim every count in 0..=drawn.cells.size {
     leads_to(@issue, drawn.cells[..count], none) == (count <= result)
