@@ -28,28 +28,50 @@ It's written in Stet, whose pages are experimental. It has only been tried in Ch
 
 ## The rules that it keeps
 
+The proofs are about site/src/rules. None says what a view shows, so page tests read that back, and
+one of them plays the page beside a plain model.
+
 **A finished path visits every panel exactly once, through shared edges.** It's proved that no path
 can repeat a panel or take any other step, whether it's drawn, reversed, loaded or taken from a
-link. It's also proved that every legal step is accepted, and that a path counts as finished just
-when it has all sixteen panels. Turning the pointer and the keys into steps is only tested.
+link. It's also proved that every legal step is accepted, that a path counts as finished just when
+it has all sixteen panels, and what pressing a panel or dragging onto one does to the path. Which
+panel the pointer or a key picks is only tested.
 
 **A panel's contents depend only on the panels before it.** It's proved that two paths which are the
-same up to a panel give it the same scene, with Pip in the same state, and that the scene belongs to
-that panel's event. The picture and the caption are made from those alone, by functions that can
-reach nothing else. That the right picture lands on the right canvas is only tested, by reading
-pixels.
+same up to a panel give it the same scene, with Pip in the same state, and that he comes to each
+panel just as he left the one before. The picture and the caption are made from those alone. That's
+not a proof, but package.stet has the build refuse a drawing that reads the desk, where the rest of
+the path is, or that uses chance, the clock or storage. That the right picture lands on the right
+canvas is only tested, by reading pixels.
+
+**The first that fits wins.** It's proved that a panel plays the first of its event's scenes that
+fits Pip, that a finished story gets the first ending that fits him after its last panel, and that
+the margin's list is in that same order. Whether a cue fits is decided by `Cue.fits`, which those
+claims rely on, and which is only tested.
 
 **Every advertised ending comes from a complete path that the program has already tried.** When an
 issue opens, the program plays all 552 complete paths. It's proved that this search misses none,
 that the margin's list has just the endings that they reach, and that an ending is out of reach just
 when no way of finishing your path gets there. Showing that list, and fading it, is only tested.
 
+**Hints and warnings are right.** It's proved that there's a hint whenever the issue has the hunted
+ending, that a hinted step is legal and leaves that ending within reach, and that you're told to go
+back only when you have to, and no further than you have to. It's also proved that a dead end is
+found just when the path can't be finished, along with the last panel that can stay. Putting those
+into words, and marking the panel, is only tested.
+
+**A strip that's been kept or shared never changes its story.** This is only tested. A strip is
+saved as just its issue and its path, and is told afresh each time. So rules/published.tests pins
+the arrangement of all 999 issues, every row of the script and of the endings with its words, and
+some 12,000 whole stories. Every possible path is tested to read back from its code. The drawings
+aren't pinned.
+
 These are only tested, too:
 
 - The script tells the intended stories, every scene can be seen, and every caption fits.
 - Every issue has at least eight endings, and the first has them all.
-- Hints lead to the hunted ending, and the warning of a dead end names the right panel.
-- The counts of ways, the shelf, links, saved pictures, and the layout from a phone to a laptop.
+- The reason that's given for a panel, the counts of ways, Undo, the shelf and its ticks, links,
+  saved pictures, and the layout from a phone to a laptop.
 
 Nothing checks that a drawing looks like what its caption says, or that a clue's words are right.
 
@@ -58,13 +80,11 @@ Nothing checks that a drawing looks like what its caption says, or that a clue's
 | In site/src | |
 |-|-|
 | rules/ | Paths, the script, endings and the margin, with their claims. It has no vars or views. The code calls a path a `Trail`, and a complete one a *tour*. |
+| rules/golden/ | The script and the endings as they were published, for rules/published.tests. |
 | art/ | Drawings, as plain values. art/scenes has a file for each event. |
 | painter, picture, subject | Put a drawing on a canvas. |
 | desk, album | The path that's being drawn, and the strips that are kept. |
 | app, board, sidebar, hunt, reader, shelf | The views. |
-
-A strip is saved as just its issue and its path, and is told afresh each time. So a change to
-rules/script.stet or rules/endings.stet changes the strips that people have kept and shared.
 
 The page uses Stet's look, icons, dialog, toasts and extra/undo. It leaves out widgets/shortcuts,
 since its only page-wide key is Ctrl+Z and the rest belong to the comic page while that has the
