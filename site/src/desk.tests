@@ -21,6 +21,14 @@ test "a reload comes back to the same issue and trail" {
   expect tab.is_visible("Issue 2") and trail_shown(tab) == "a95"
 }
 
+test "playing on from a friend's link doesn't cost another tab its trail" {
+  mine = open_tab("/")
+  click_along(mine, "40123")
+  open_tab("/?strip=5-73210456a98cdefb").click("Draw a new path")
+  mine.reload()
+  expect mine.is_visible("Issue 1") and trail_shown(mine) == "40123"
+}
+
 // rules/published.tests pins every arrangement in native code. The page shuffles in JavaScript.
 test "the last issue has the arrangement that it was published with" {
   tab = open_blank_tab()
