@@ -1,5 +1,6 @@
-import test_tabs { css, open_blank_tab, open_tab }
-import ./helpers { click_along, square, trail_shown }
+import random
+import test_tabs { BrowserTab, css, open_blank_tab, open_tab }
+import ./helpers { click_along, open_with_trail, square, trail_shown }
 
 with test_tabs
 
@@ -27,6 +28,33 @@ test "playing on from a friend's link doesn't cost another tab its trail" {
   open_tab("/?strip=5-73210456a98cdefb").click("Draw a new path")
   mine.reload()
   expect mine.is_visible("Issue 1") and trail_shown(mine) == "40123"
+}
+
+fn draft_shown(tab: BrowserTab) -> (List<Text>, Text) {
+  (tab.texts(css(".issues span")), trail_shown(tab))
+}
+
+test "whatever is done in one tab, another reloads to its own trail, and a new one gets the latest" {
+  set_time_limit(180s)
+  tabs = [open_with_trail("4012"), open_with_trail("fedc8")]
+  var rng = random.new(1)
+  var moves =
+    [square(9), "Reverse", "Start over", "Next issue"].flat_map(move => [(0, move), (1, move)])
+  rng.shuffle(edit moves)
+  for (at, move) in moves {
+    (busy, idle) = (tabs[at], tabs[1 - at])
+    left = draft_shown(idle)
+    if busy.is_enabled(move) { busy.click(move) }
+    idle.reload()
+    expect draft_shown(idle) == left
+  }
+
+  tabs[0].click("Next issue")
+  click_along(tabs[0], "62")
+  latest = draft_shown(tabs[0])
+  tabs[1].reload()
+  for tab in tabs { tab.close() }
+  expect draft_shown(open_tab("/")) == latest
 }
 
 // rules/published.tests pins every arrangement in native code. The page shuffles in JavaScript.
