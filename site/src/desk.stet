@@ -1,4 +1,5 @@
 // The issue that's on the desk, and the trail that's being drawn over it.
+import page
 import extra/undo
 import ./album
 import ./reader
@@ -10,11 +11,14 @@ import ./rules/margin { Hint, Margin }
 import ./rules/strip { Strip }
 import ./rules/trail { Cell, Trail }
 
-// The draft is only read as the page opens, so two tabs can each work on their own.
+// Each tab keeps a draft of its own, and a new tab starts from the one that was drawn on last.
 const draft_key = "draft"
 
-var draft = Draft.from_code(Storage.get(:local, draft_key) else "")
-  else Draft { issue: 1, trail: Trail() }
+fn saved_draft(area: page.StorageArea) -> Draft? {
+  Draft.from_code(try Storage.get(area, draft_key))
+}
+
+var draft = saved_draft(:tab) else saved_draft(:local) else Draft { issue: 1, trail: Trail() }
 
 pub var history = undo.History<Draft>.new()
 var chosen_ending: Ending? = none
@@ -44,7 +48,11 @@ pub live hinted_cell: Cell? = match @remark {
 task save_draft {
   restart on @draft
 
+  // A tab that has only been reloaded has nothing newer to leave for the next one.
+  if saved_draft(:tab) == @draft { return }
+
   // If there's no room, all that's lost is an unfinished trail.
+  _ = Storage.set(:tab, draft_key, @draft.code())
   _ = Storage.set(:local, draft_key, @draft.code())
 }
 
