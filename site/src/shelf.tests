@@ -96,3 +96,14 @@ test "with storage full, the page doesn't say that a strip was kept" {
   expect tab.texts(css(".standing"))
     == ["This browser can't keep your strips, so save this one as a picture."]
 }
+
+test "once there's room again, a strip is kept even if another tab has saved meanwhile" {
+  tab = open_with_trail(top_billing[..15])
+  tab.set_storage_full(true)
+  click_along(tab, "5")
+  tab.set_storage_full(false)
+  tab.store(:local, "strips", "\{\"codes\": [\"5-73210456a98cdefb\"]}")
+  tab.click("Reverse")
+  tab.reload()
+  expect shelved(tab) == ["Sick in Bed Issue 1", "Top Billing Issue 1", "Sick in Bed Issue 5"]
+}
