@@ -1,5 +1,6 @@
 import json
-import test_tabs { BrowserTab, css, open_blank_tab, open_tab, wait }
+import random
+import test_tabs { BrowserTab, css, in_row, open_blank_tab, open_tab, wait }
 import ./helpers { click_along, open_with_trail, top_billing }
 
 with test_tabs
@@ -8,9 +9,14 @@ fn shelved(tab: BrowserTab) -> List<Text> { tab.texts(css(".shelf .label")) }
 
 fn stamped(tab: BrowserTab) -> List<Text> { tab.texts(css(".advert:has(.stamp) .title")) }
 
+// The page takes this for another tab's save.
+fn store_shelf(tab: BrowserTab, codes: List<Text>) {
+  tab.store(:local, "strips", "\{\"codes\": {json.encode(codes)}}")
+}
+
 fn open_with_shelf(codes: List<Text>) -> BrowserTab {
   tab = open_blank_tab()
-  tab.store(:local, "strips", "\{\"codes\": {json.encode(codes)}}")
+  store_shelf(tab, codes)
   tab.visit("/")
   tab.set_frame_rate(2)
   tab
@@ -102,8 +108,37 @@ test "once there's room again, a strip is kept even if another tab has saved mea
   tab.set_storage_full(true)
   click_along(tab, "5")
   tab.set_storage_full(false)
-  tab.store(:local, "strips", "\{\"codes\": [\"5-73210456a98cdefb\"]}")
+  store_shelf(tab, ["5-73210456a98cdefb"])
   tab.click("Reverse")
   tab.reload()
   expect shelved(tab) == ["Sick in Bed Issue 1", "Top Billing Issue 1", "Sick in Bed Issue 5"]
+}
+
+type Deed = finish_here | remove_here | finish_elsewhere | remove_elsewhere
+
+test "the first save that has room loses nothing that any tab has kept, and undoes no removal" {
+  set_time_limit(180s)
+  var deeds: List<Deed> = Deed.all, rng = random.new(each(0..4))
+  rng.shuffle(edit deeds)
+  var elsewhere = [2, 3, 4].map(issue => "{issue}-{top_billing}")
+  tab = open_with_trail(top_billing[..15])
+  store_shelf(tab, elsewhere)
+  for deed in deeds {
+    tab.set_storage_full(deed is :finish_here | :remove_here)
+    match deed {
+      :finish_here => click_along(tab, "5")
+      :remove_here => tab.click(in_row("Issue 2", css("button:not(.ribbon)")))
+      :finish_elsewhere => elsewhere.push("5-{top_billing}")
+      :remove_elsewhere => elsewhere.retain(code => code != "3-{top_billing}")
+    }
+
+    if deed is :finish_elsewhere | :remove_elsewhere { store_shelf(tab, elsewhere) }
+  }
+
+  tab.set_storage_full(false)
+  tab.click("Reverse")
+  shown = shelved(tab)
+  tab.reload()
+  expect tab.texts(css(".shelf small")).sorted() == ["Issue 1", "Issue 1", "Issue 4", "Issue 5"]
+  expect shelved(tab) == shown
 }
