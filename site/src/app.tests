@@ -20,6 +20,12 @@ test "a laptop shows all sixteen panels and every ending without scrolling" {
   expect sheet.y + sheet.height <= 700.0
 }
 
+test "a phone on its side shows all sixteen panels at once" {
+  tab = open_tab("/")
+  tab.resize(844, 390)
+  expect tab.bounding_box(css(".board")).height <= 390.0
+}
+
 test "nothing that someone does at random breaks the page" {
   set_time_limit(180s)
   open_with_trail(top_billing[..each(0, 15)]).run_random_steps(40)
