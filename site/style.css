@@ -83,5 +83,13 @@ button:not(.plain):focus-visible { outline: 3px solid var(--yellow); outline-off
   .beside, .sheet { display: contents }
   .beside header { order: -2; display: flex; align-items: center; justify-content: space-between }
   .beside h1 { width: 160px }
-  .sheet .board { order: -1; background: var(--paper); box-shadow: 0 0 0 3px var(--paper) }
+
+  /* A finger on the panels draws, so they never take up the whole window. */
+  .sheet .board {
+    order: -1;
+    width: min(100%, (100svh - 56px) * 254 / 214);
+    margin-inline: auto;
+    background: var(--paper);
+    box-shadow: 0 0 0 3px var(--paper);
+  }
 }

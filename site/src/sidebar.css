@@ -80,10 +80,12 @@ h2 { margin: 0; font-size: 1.05rem; text-align: center }
 @media (width < 1000px) {
   .tools { gap: 12px }
   .prompt { min-height: 3.6rem }
-  .buttons { grid-template-columns: none; grid-auto-flow: column; gap: 6px }
+  .buttons { display: flex; flex-wrap: wrap; gap: 6px }
+  .buttons button { flex: auto }
 }
 
-@media (width < 700px) {
+/* The panels are small on a phone, whichever way it's held. */
+@media (width < 700px), (width < 1000px) and (height < 630px) {
   .close-up { display: block }
   .close-up + .portrait { display: none }
   .buttons :global(svg) { display: none }
