@@ -99,6 +99,14 @@ test "the keyboard picks a start, draws and retraces" {
   expect tab.is_focused(square(1))
 }
 
+test "Space after a drag leaves the trail whole" {
+  tab = open_tab("/")
+  drag_along(tab, "0123765")
+  tab.pointer_up()
+  tab.press("space")
+  expect trail_shown(tab) == "0123765"
+}
+
 // The overlay's color at a point of the page, which is 1016 by 856 in the drawing's own units.
 fn signpost_color(tab: BrowserTab, x: F64, y: F64) -> (Int, Int, Int)? {
   canvas = css(".signposts canvas")
