@@ -3,7 +3,7 @@
 // just the story of a path, and works out everything else in its own way.
 import random { Rng }
 import test_tabs { BrowserTab, css, open_blank_tab }
-import ./helpers { square }
+import ./helpers { drag_along, square }
 import ./rules/captions { caption }
 import ./rules/endings { Ending }
 import ./rules/issue { Issue }
@@ -76,6 +76,11 @@ fn expect_shown(tab: BrowserTab, model: Model) {
   expect tab.texts(css(".advert .title")) == titles_reached(number, [])
   expect tab.texts(css(".advert:not(.out-of-reach) .title")) == titles_reached(number, path)
 
+  // The arrow keys go on from the end of the path, and Enter goes back to the focused panel.
+  if path.last() is some(end) and tab.count(css(".square:focus")) > 0 {
+    expect tab.is_focused(square(end))
+  }
+
   pip = hero_after(panels_of(number, path))
   expect tab.texts(css(".pip h2")) == ["Pip feels {pip.feeling.name}"]
   expect tab.texts(css(".things li")) == pip.things.map(thing => "{thing.label}")
@@ -83,7 +88,16 @@ fn expect_shown(tab: BrowserTab, model: Model) {
     == model.shelf.map(kept => "{ending_of(kept.number, kept.path).title} Issue {kept.number}")
 }
 
-type Move = step_on | step_well | press_earlier | backspace | reverse | undo | reload | next_issue
+type Move =
+  | step_on
+  | step_well
+  | press_earlier
+  | drag_back
+  | backspace
+  | reverse
+  | undo
+  | reload
+  | next_issue
 
 fn make(move: Move, tab: BrowserTab, edit model: Model, edit rng: Rng) {
   Sheet { number, path } = copy model.now
@@ -99,6 +113,11 @@ fn make(move: Move, tab: BrowserTab, edit model: Model, edit rng: Rng) {
       at = max(path.size - 2 - rng.below(4), 0)
       tab.click(square(path[at]))
       model.draw(path[..at + 1])
+    }
+    :drag_back => if path.size > 1 {
+      drag_along(tab, digits(path[path.size - 2..].reversed()))
+      tab.pointer_up()
+      model.draw(path[..path.size - 1])
     }
     :backspace => if path.last() is some(end) {
       tab.press_in(square(end), "backspace")
