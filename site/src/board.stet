@@ -14,6 +14,17 @@ var stroke: Stroke? = none
 var last_focused: Cell = 0
 live cursor = desk.drawn.cells.last() else @last_focused
 
+var has_focus = false
+
+// However the trail changes, the focus goes with its end, or Space would cut it back. That waits
+// until a drag is over, since moving the focus can scroll the page.
+task follow_cursor {
+  run while @stroke is none
+  restart on @cursor
+
+  if @has_focus { Window.focus("cell-{@cursor}") }
+}
+
 fn spot_of(event: PointerEvent) -> Spot {
   Spot { x: F64(side) * event.x / event.width, y: F64(side) * event.y / event.height }
 }
@@ -71,7 +82,6 @@ fn use_key(event: KeyEvent) {
   }
 
   event.prevent_default()
-  Window.focus("cell-{@cursor}")
 }
 
 pub view Board() {
@@ -84,6 +94,8 @@ pub view Board() {
     on.pointerup={lift(event)}
     on.pointercancel={lift(event)}
     on.keydown={use_key(event)}
+    on.focusin={@has_focus = true}
+    on.focusout={@has_focus = false}
   >
     for cell in all_cells { <Square cell={cell}/> }
     <div class="overlay pen-line" class.showing={@stroke is not none}>

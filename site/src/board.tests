@@ -107,6 +107,15 @@ test "Space after a drag leaves the trail whole" {
   expect trail_shown(tab) == "0123765"
 }
 
+test "Undo moves the focus to the end of the trail, unless the focus is somewhere else" {
+  tab = open_tab("/")
+  tab.focus(square(0))
+  for key in ["enter", "right", "right", "backspace", "ctrl+z"] { tab.press(key) }
+  expect trail_shown(tab) == "012" and tab.is_focused(square(2))
+  tab.press_in("Undo", "enter")
+  expect trail_shown(tab) == "01" and tab.is_focused("Undo")
+}
+
 // The overlay's color at a point of the page, which is 1016 by 856 in the drawing's own units.
 fn signpost_color(tab: BrowserTab, x: F64, y: F64) -> (Int, Int, Int)? {
   canvas = css(".signposts canvas")
