@@ -44,3 +44,12 @@ test "Undo takes back a step, a cut, a reversal or starting over" {
   tab.press("ctrl+z")
   expect trail_shown(tab) == "012"
 }
+
+test "Undo's key works with Ctrl or Command, and not with Shift or Alt as well" {
+  tab = open_tab("/")
+  click_along(tab, "0126")
+  for key in ["meta+shift+z", "ctrl+shift+z", "ctrl+alt+z", "z"] { tab.press(key) }
+  expect trail_shown(tab) == "0126"
+  for key in ["meta+z", "ctrl+z"] { tab.press(key) }
+  expect trail_shown(tab) == "01"
+}
