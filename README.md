@@ -86,7 +86,5 @@ Nothing checks that a drawing looks like what its caption says, or that a clue's
 | desk, album | The path that's being drawn, and the strips that are kept. |
 | app, board, sidebar, hunt, reader, shelf | The views. |
 
-The page uses Stet's look, icons, dialog, toasts and extra/undo. It leaves out widgets/shortcuts,
-since its only page-wide key is Ctrl+Z and the rest belong to the comic page while that has the
-focus. It leaves out widgets/tooltips for the clues, which have to stay in view while you draw, and
-to work by touch.
+The page uses Stet's look, icons, dialog, toasts, shortcuts and extra/undo. It leaves out
+widgets/tooltips for the clues, which have to stay in view while you draw, and to work by touch.

@@ -1,3 +1,4 @@
+import widgets/shortcuts
 import widgets/toasts
 import ./board { Board }
 import ./desk
@@ -8,7 +9,7 @@ import ./shelf { Shelf }
 import ./sidebar { IssuePicker, PipCard, Tools }
 
 fn use_shortcut(event: KeyEvent) {
-  if (event.ctrl or event.meta) and event.key == "z" and not event.in_text_field {
+  if shortcuts.keys_of(event) == "mod+z" and not event.in_text_field {
     event.prevent_default()
     desk.take_back()
   }
