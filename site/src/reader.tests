@@ -45,6 +45,15 @@ test "the strip doesn't come up if the last step is taken back at once" {
   expect tab.count(role(:dialog)) == 0
 }
 
+test "a strip that's been read and closed at once doesn't come up again" {
+  tab = open_with_trail(top_billing[..15])
+  click_along(tab, "5")
+  tab.click("Read the strip")
+  tab.click("Close")
+  wait(2s)
+  expect tab.count(role(:dialog)) == 0
+}
+
 test "a copied link shows a friend the same strip, once" {
   tab = open_with_trail(top_billing)
   tab.click("Read the strip")
