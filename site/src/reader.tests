@@ -54,6 +54,18 @@ test "a strip that's been read and closed at once doesn't come up again" {
   expect tab.count(role(:dialog)) == 0
 }
 
+test "once someone has opened any strip, the reader stays as they leave it" {
+  set_time_limit(120s)
+  tab = open_with_trail(top_billing[..15])
+  tab.store(:local, "strips", `{"codes": ["5-73210456a98cdefb"]}`)
+  click_along(tab, "5")
+  tab.click(each("Read the strip", "Read Top Billing", "Read Sick in Bed"))
+  if each(false, true) { tab.press("escape") }
+  left = tab.texts(css("dialog .words"))
+  wait(2s)
+  expect tab.texts(css("dialog .words")) == left
+}
+
 test "a copied link shows a friend the same strip, once" {
   tab = open_with_trail(top_billing)
   tab.click("Read the strip")
