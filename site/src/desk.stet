@@ -64,15 +64,10 @@ fn change_to(next: Draft) {
   if @strip is some(strip) { on_finishing(strip) }
 }
 
-action on_finishing(strip: Strip) {
-  restart if running
-
+fn on_finishing(strip: Strip) {
   is_discovery = not album.has_found(strip.draft.issue, strip.ending)
   album.keep(strip)
-
-  // The last panel gets a moment to itself before the ending covers it.
-  await sleep(1200ms)
-  if @strip == strip { reader.open(strip, is_discovery: is_discovery) }
+  reader.unveil(strip, is_discovery)
 }
 
 fn redraw(trail: Trail) { change_to(Draft { issue: @issue_number, trail }) }

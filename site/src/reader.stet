@@ -14,14 +14,28 @@ import ./rules/story { hero_after }
 import ./rules/strip { Strip }
 
 var showing: Strip? = none
-var is_new_ending = false
 
-pub fn open(strip: Strip, is_discovery: Bool = false) {
+// The strip that has just earned its ending a tick, until it has been read.
+var discovery: Strip? = none
+
+pub fn open(strip: Strip) {
+  unveil.stop()
   @showing = strip
-  @is_new_ending = is_discovery
 }
 
-fn close() { @showing = none }
+// Opens a strip that has just been finished, once its last panel has had a moment to itself.
+pub action unveil(strip: Strip, is_discovery: Bool) {
+  restart if running
+
+  @discovery = if is_discovery { strip } else { none }
+  await sleep(1200ms)
+  if desk.strip == strip { @showing = strip }
+}
+
+fn close() {
+  if @discovery == @showing { @discovery = none }
+  @showing = none
+}
 
 task open_shared_strip {
   code = router.query("strip") else return
@@ -79,7 +93,7 @@ fn standing(strip: Strip) -> Text {
     return "This browser can't keep your strips, so save this one as a picture."
   }
 
-  if @is_new_ending {
+  if @discovery == strip {
     "A new ending! This strip is on your shelf."
   } else {
     "This strip is on your shelf."
