@@ -22,3 +22,9 @@ test "a day that ends with both a bright idea and a cold ends in bed" {
   pip = story.hero_after(kept.panels())
   expect pip.has(:idea) and pip.has(:cold) and kept.ending == :sickbed
 }
+
+test "the frog is an animal, and wins no fame at the piano" {
+  kept = Strip.from_code("4-a6598401237bfedc") else panic("that's a finished trail")
+  expect kept.panels().any(panel => panel.scene.event == :piano and panel.arriving.has(:frog))
+  expect kept.ending == :home and not clue(:stardom).contains("an animal")
+}
