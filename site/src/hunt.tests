@@ -26,7 +26,7 @@ test "a dead end fades them all" {
 test "the clue counts the ways that are left, and a second press calls the hunt off" {
   tab = open_tab("/")
   tab.click("Top Billing")
-  expect tab.has_text(css(".clue"), "Bring an animal to the piano.")
+  expect tab.has_text(css(".clue"), "Bring the dog or the cat to the piano.")
   expect odds_shown(tab) == "This page has 22 ways to get there."
 
   // From the constable, the bees and the garden can only be read in that order.

@@ -34,21 +34,20 @@ fn ways_to_follow(words: Str) -> List<Way> {
     "Get engaged and get arrested, in either order." => [[:plays(:proposal), :plays(:arrested)]]
     "Come home with both the dog and the cat." => [[:ends(:has(:dog)), :ends(:has(:cat))]]
     "See the doctor with two injuries at once." => [[:meets(:doctor, :injuries(2))]]
-    "Meet the wind with nothing for it to blow away." => [
-      meets_without(:wind, [:hat, :balloon, :umbrella]),
+    "Meet the wind dry, with nothing for it to blow away." => [
+      meets_without(:wind, [:hat, :balloon, :umbrella, :wet]),
     ]
     "Find a ring, and then find Rosa." => brings_any(:kiss, [:ring])
     "Meet the constable while holding the loot." => brings_any(:constable, [:loot])
-    "See the doctor early, and then walk into the rain already wet." => [
-      [:in_order(:doctor, :rain), :meets(:rain, :has(:wet))],
+    "See the doctor early, and then meet the rain already wet, with no umbrella." => [
+      [:in_order(:doctor, :rain), :meets(:rain, :has(:wet)), :meets(:rain, :lacks(:umbrella))],
     ]
     "One bump on the head hurts. A second, from the banana peel, helps." =>
       brings_any(:banana, [:bump])
-    "Bring an animal to the piano." => brings_any(:piano, [:dog, :cat, :frog])
-    "Earn a medal, by catching a thief or saving a cat." => [
+    "Bring the dog or the cat to the piano." => brings_any(:piano, [:dog, :cat])
+    "Earn a medal, by catching a thief or flying to a cat's rescue." => [
       [:plays(:thief_caught)],
       [:plays(:cat_airlifted)],
-      [:plays(:cat_lured)],
     ]
     "Get the thief's loot, and hold on to it." => [[:ends(:has(:loot))]]
     "End the day with a balloon and an umbrella." => [
