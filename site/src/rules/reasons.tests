@@ -11,3 +11,8 @@ expect reason(tell([:banana, :dog, :doctor])) == "Because of the bump and the do
 test "a thing that was spent and found again is traced to where it was found" {
   expect reason(tell([:thief, :rain, :piano, :butcher])) == "Because of the coin from panel 3."
 }
+
+test "the crown, which is rare, isn't said to be usual" {
+  panels = tell([:bees, :wind])
+  expect panels[1].scene == :crowned and not (reason(panels) else "").contains("usually")
+}
