@@ -1,4 +1,8 @@
+import ./hero { Hero }
+import ./issue { Issue }
+import ./script { scene_for }
 import ./story { tell }
+import ./tours { all_tours }
 
 expect reason(tell([])) is none
 expect reason(tell([:dog])) == "It's what usually happens. The sausage would have changed it."
@@ -15,4 +19,27 @@ test "a thing that was spent and found again is traced to where it was found" {
 test "the crown, which is rare, isn't said to be usual" {
   panels = tell([:bees, :wind])
   expect panels[1].scene == :crowned and not (reason(panels) else "").contains("usually")
+}
+
+test "what a reason says of other readings is true of them" {
+  set_time_limit(180s)
+  tours = all_tours()
+  stories =
+    List.filled_by(5, at => Issue(at + 1)).flat_map(page => tours.map(tour => page.read(tour)))
+  var plays = Map<Scene, Int>(), called_usual = Set<Scene>()
+  for panels in stories {
+    for at, panel in panels {
+      why = reason(panels[..at + 1]) else panic("every panel has a reason")
+      plays.get_or_insert(panel.scene, 0) += 1
+      if why.contains("usually") { called_usual.add(panel.scene) }
+      for thing in Thing.all {
+        if why.contains("The {thing.label} would have") {
+          equipped = Hero { ..panel.arriving, things: panel.arriving.things + [thing] }
+          expect scene_for(panel.scene.event, equipped) != panel.scene
+        }
+      }
+    }
+  }
+
+  expect called_usual.keys().filter(scene => 2 * (plays.get(scene) else 0) <= stories.size) == []
 }
