@@ -13,7 +13,7 @@ pub fn reason(panels: [Panel]) -> Text? {
     :feels(feeling) => "Because he arrived feeling {feeling.name}."
     :injuries(_) =>
       "Because of the {latest.arriving.injuries().map(it => it.label).join(" and the ")}."
-    :otherwise => "It's what usually happens.{what_if(latest.scene.event)}"
+    :otherwise => "It's what happens if nothing prevents it.{what_if(latest.scene.event)}"
   }
 }
 

@@ -5,7 +5,10 @@ import ./story { tell }
 import ./tours { all_tours }
 
 expect reason(tell([])) is none
-expect reason(tell([:dog])) == "It's what usually happens. The sausage would have changed it."
+
+expect reason(tell([:dog]))
+  == "It's what happens if nothing prevents it. The sausage would have changed it."
+
 expect reason(tell([:butcher])) == "Because of the coin that he set out with."
 expect reason(tell([:rain, :butcher, :wind, :dog])) == "Because of the sausage from panel 2."
 expect reason(tell([:drain, :rain, :constable])) == "Because he has had no key since panel 1."
