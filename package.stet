@@ -11,6 +11,11 @@ limits site
   // Only the views see the whole trail, so a panel's drawing can't look ahead along it.
   only site/src/app, site/src/board, site/src/hunt, site/src/reader, site/src/sidebar may use site/src/desk.stet
 
+  // The painter needs the browser, but has no business with chance, the clock or the shelf.
+  nobody may use Random, Clock.now
+  only site/src/album, site/src/desk may use Storage
+  only site/src/desk, site/src/hunt, site/src/reader, site/src/shelf may use site/src/album.stet
+
   // A strip gets on the shelf by being drawn, and not by being opened from a link.
   only site/src/desk may use site/src/album.keep
 
