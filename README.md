@@ -12,17 +12,33 @@ It's written in Stet, whose pages are experimental. It has only been tried in Ch
     stet test --thorough --scripts      # needs Node 22.15 or later, and Chromium
     stet release                        # writes the site to site/dist
 
+## Questions for the owner
+
+The spec leaves these open.
+
+- **Should the shelf outlast a crash?** A browser that's killed can lose the strips of its last
+  minute, and two tabs that save in the same instant can lose one. `storage.records` would stop
+  both, but everyone's shelf would have to be moved, and an older build couldn't read it.
+- **Should each issue keep its own unfinished path?** A tab has one. Changing the issue or pressing
+  "Draw a new path" clears it, and only Undo brings it back, until the tab is reloaded.
+- **Should Pip be able to carry two of a thing?** He can't, so if he finds a second coin and spends
+  one, he has none. Changing that would change strips that people have kept.
+- **May a kept strip be redrawn?** Its story and words are pinned and its pictures aren't, so a
+  better drawing reaches old strips too, and so would a worse one.
+
 ## How to play
 
 - **Draw** by dragging or tapping from any panel to its neighbors. Drag back or press an earlier
   panel to go back. With a keyboard, Tab to the page, pick a start with the arrow keys and Enter,
-  and then draw with the arrows. Backspace steps back, and Ctrl+Z is Undo.
+  and then draw with the arrows. Backspace steps back, and Ctrl+Z is Undo. Each tab keeps its own
+  path through a reload, and a new tab starts from the one that was drawn on last.
 - **Hunt** an ending by pressing it in the margin, which gives a clue. Endings fade as your path
   rules them out, and Hint shows the next step. If a story fits two endings, it gets the one that's
   listed first.
 - **Keep** the strip. Every finished page goes on the shelf below, in this browser, where it can be
   read, saved as a picture or shared as a link. An ending has a tick while the shelf has a strip of
-  it from that issue. A strip that a friend sends earns no tick.
+  it from that issue. A strip that a friend sends earns no tick. If the browser has no room, the
+  page says so, and saves the strip with the next change to the shelf that it has room for.
 - **Go round again.** Reverse reads the same path backward, and each of the 999 issues shuffles the
   same events. Not every issue has all 14 endings.
 
@@ -40,9 +56,10 @@ panel the pointer or a key picks is only tested.
 **A panel's contents depend only on the panels before it.** It's proved that two paths which are the
 same up to a panel give it the same scene, with Pip in the same state, and that he comes to each
 panel just as he left the one before. The picture and the caption are made from those alone. That's
-not a proof, but package.stet has the build refuse a drawing that reads the desk, where the rest of
-the path is, or that uses chance, the clock or storage. That the right picture lands on the right
-canvas is only tested, by reading pixels.
+not a proof, but subject.tests doesn't compile if a drawing reads any of the page's state, such as
+the rest of the path, and package.stet refuses one that uses chance, the clock or storage. The
+painter has the browser's whole API, so that it puts the right picture on the right canvas is only
+tested, by reading pixels.
 
 **The first that fits wins.** It's proved that a panel plays the first of its event's scenes that
 fits Pip, that a finished story gets the first ending that fits him after its last panel, and that
@@ -70,10 +87,13 @@ These are only tested, too:
 
 - The script tells the intended stories, every scene can be seen, and every caption fits.
 - Every issue has at least eight endings, and the first has them all.
-- The reason that's given for a panel, the counts of ways, Undo, the shelf and its ticks, links,
-  saved pictures, and the layout from a phone to a laptop.
+- In the first twenty issues, an ending only comes of following its clue, and each way of following
+  a clue earns what the ending calls for more often than not. rules/clues.tests says by hand what
+  each clue's words mean.
+- The reason that's given for a panel, the counts of ways, Undo, the focus, the shelf and its ticks,
+  two tabs at once, links, saved pictures, and the layout from a phone either way up to a laptop.
 
-Nothing checks that a drawing looks like what its caption says, or that a clue's words are right.
+Nothing checks that a drawing looks like what its caption says.
 
 ## The code
 
