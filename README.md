@@ -12,33 +12,33 @@ It's written in Stet, whose pages are experimental. It has only been tried in Ch
     stet test --thorough --scripts      # needs Node 22.15 or later, and Chromium
     stet release                        # writes the site to site/dist
 
-## Questions for the owner
-
-The spec leaves these open.
-
-- **Should the shelf outlast a crash?** A browser that's killed can lose the strips of its last
-  minute, and two tabs that save in the same instant can lose one. `storage.records` would stop
-  both, but everyone's shelf would have to be moved, and an older build couldn't read it.
-- **Should each issue keep its own unfinished path?** A tab has one. Changing the issue or pressing
-  "Draw a new path" clears it, and only Undo brings it back, until the tab is reloaded.
-- **Should Pip be able to carry two of a thing?** He can't, so if he finds a second coin and spends
-  one, he has none. Changing that would change strips that people have kept.
-- **May a kept strip be redrawn?** Its story and words are pinned and its pictures aren't, so a
-  better drawing reaches old strips too, and so would a worse one.
-
 ## How to play
 
 - **Draw** by dragging or tapping from any panel to its neighbors. Drag back or press an earlier
   panel to go back. With a keyboard, Tab to the page, pick a start with the arrow keys and Enter,
-  and then draw with the arrows. Backspace steps back, and Ctrl+Z is Undo. Each tab keeps its own
-  path through a reload, and a new tab starts from the one that was drawn on last.
+  and then draw with the arrows. Backspace steps back, and Ctrl+Z is Undo. Each tab keeps one
+  unfinished path through a reload, and a new tab starts from the one that was drawn on last.
+  Changing the issue or pressing "Draw a new path" clears it, and Undo brings it back.
 - **Hunt** an ending by pressing it in the margin, which gives a clue. Endings fade as your path
   rules them out, and Hint shows the next step. If a story fits two endings, it gets the one that's
   listed first.
 - **Keep** the strip. Every finished page goes on the shelf below, in this browser, where it can be
   read, saved as a picture or shared as a link. An ending has a tick while the shelf has a strip of
   it from that issue. A strip that a friend sends earns no tick. If the browser has no room, the
-  page says so, and saves the strip with the next change to the shelf that it has room for.
+  page says so, and saves the strip with the next change to the shelf that it has room for. A
+  browser that's killed can lose the strips of its last minute, and two tabs that save in the same
+  instant can lose one.
+- **Collect** the scenes. One is collected while the shelf has a strip, from any issue, in which it
+  plays. As you draw, a panel whose scene isn't collected is marked as new, and a strip that you've
+  just finished says how many it added. The scrapbook has each event's scenes in the order in which
+  they win, with a clue for each. A collected one is pictured as in the oldest strip that has it,
+  and leads to that strip. A strip that's removed and put back counts as the newest, as it does on
+  the shelf.
+- **Hunt a scene** from the scrapbook, one at a time, with or without an ending. The page marks its
+  panel, and the counts and Hint are for one strip that has all that's hunted. Endings fade just as
+  they would with no scene hunted. If no complete path of the open issue plays a scene, the
+  scrapbook offers the lowest-numbered issue that has it. A hunt is off while the open issue lacks
+  its scene or ending, and a reload ends it.
 - **Go round again.** Reverse reads the same path backward, and each of the 999 issues shuffles the
   same events. Not every issue has all 14 endings.
 
@@ -61,6 +61,8 @@ the rest of the path, and package.stet refuses one that uses chance, the clock o
 painter has the browser's whole API, so that it puts the right picture on the right canvas is only
 tested, by reading pixels.
 
+**Pip carries at most one of each thing.** If he finds a second coin and spends one, he has none.
+
 **The first that fits wins.** It's proved that a panel plays the first of its event's scenes that
 fits Pip, that a finished story gets the first ending that fits him after its last panel, and that
 the margin's list is in that same order. Whether a cue fits is decided by `Cue.fits`, which those
@@ -77,7 +79,14 @@ back only when you have to, and no further than you have to. It's also proved th
 found just when the path can't be finished, along with the last panel that can stay. Putting those
 into words, and marking the panel, is only tested.
 
-**A strip that's been kept or shared never changes its story.** This is only tested. A strip is
+**A scene, alone or with an ending, is within reach just when a path that has been tried gets it.**
+Following Hint then always ends in such a strip, going back no further than it must.
+
+**The scrapbook has exactly the scenes that play in the strips on the shelf.**
+
+**A scene's clue says exactly how Pip must arrive.**
+
+**A strip that's been kept or shared may be redrawn, but never retold.** This is only tested. A strip is
 saved as just its issue and its path, and is told afresh each time. So rules/published.tests pins
 the arrangement of all 999 issues, every row of the script and of the endings with its words, and
 some 12,000 whole stories. Every possible path is tested to read back from its code. The drawings
