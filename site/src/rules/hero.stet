@@ -39,6 +39,8 @@ pub const setting_out = Hero { things: [:hat, :door_key, :coin], feeling: :calm 
 
 pub fn Hero.has(self, thing: Thing) -> Bool { @things.has(thing) }
 
+pub spec fn Hero.has_no_doubles(self) -> Bool { @things.all_distinct(thing => thing) }
+
 pub fn Hero.injuries(self) -> List<Thing> {
   claim every thing: Thing {
     result.has(thing) == (@things.has(thing) and thing is :bite | :bump | :sting | :cold)

@@ -166,7 +166,12 @@ pub fn Scene.played_by(self, pip: Hero) -> Hero {
 
   claim result.feeling == if @feeling is some(feeling) { feeling } else { pip.feeling }
 
+  // Finding a thing that he already has doesn't give him a second.
+  claim if pip.has_no_doubles() { result.has_no_doubles() }
+
   kept = pip.without(@loses)
+  prove @gains.all_distinct(thing => thing)
+  prove if pip.has_no_doubles() { kept.has_no_doubles() }
   Hero {
     things: kept.things + @gains.filter(thing => not kept.has(thing)),
     feeling: @feeling else pip.feeling,

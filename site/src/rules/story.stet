@@ -18,6 +18,9 @@ pub fn tell(events: [Event]) -> List<Panel> {
   claim result.size == events.size
   claim every at in 0..events.size { result[at] == play(events[at], hero_after(result[..at])) }
 
+  // Pip carries at most one of each thing.
+  claim every panel in result { panel.leaving.has_no_doubles() }
+
   var panels = List<Panel>()
   for event in events { panels.push(play(event, hero_after(panels))) }
   panels
