@@ -8,6 +8,7 @@
   --red: #d02f2f;
   --yellow: #ffd23f;
   --pencil: #4d7fb3;
+  --new: #17803a;
   --line: 2.5px solid var(--ink);
   --drop: 4px 4px 0 var(--ink);
   --radius: 6px;

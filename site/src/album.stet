@@ -2,6 +2,7 @@
 import json { Json }
 import storage
 import widgets/toasts
+import ./rules/clippings { clippings_from }
 import ./rules/endings { Ending }
 import ./rules/issue { IssueNumber }
 import ./rules/strip { Strip }
@@ -45,6 +46,8 @@ fn save(change: Change) {
 // Newest first. A code that's damaged, or is there twice, is passed over.
 pub live strips =
   Set.of(@saved.value.codes.filter_map(code => Strip.from_code(code)).reversed()).keys()
+
+pub live clippings = clippings_from(@strips)
 
 pub fn has_found(issue: IssueNumber, ending: Ending) -> Bool {
   @strips.any(strip => strip.draft.issue == issue and strip.ending == ending)

@@ -4,6 +4,7 @@
   display: grid;
   grid-template: repeat(4, 1fr) / repeat(4, 1fr);
   aspect-ratio: 254 / 214;
+  container-type: inline-size;
   touch-action: none;
   user-select: none;
   -webkit-user-select: none;
@@ -32,6 +33,25 @@
 .square.open :global(canvas) { outline: 3px dashed var(--red) }
 .square.latest :global(canvas) { box-shadow: 0 0 0 4px var(--red) }
 .square:focus-visible :global(canvas) { outline: 3px solid var(--ink); outline-offset: 3px }
+
+/* A tab and a frame. Both keep to the gutter, so they cover none of the picture. */
+.new {
+  position: absolute;
+  top: calc(100% * -6.5 / 214);
+  right: calc(100% * 7 / 254);
+  height: calc(100% * 13 / 214);
+  padding: 0 1em;
+  border-radius: 0.4em 0.4em 0 0;
+  background: var(--new);
+  color: white;
+  font-size: calc(100cqw * 13 / 1016);
+  font-weight: 800;
+  line-height: 1;
+  letter-spacing: 0.1em;
+  text-transform: uppercase;
+}
+
+.square:has(.new)::before { content: ""; position: absolute; inset: calc(100cqw * 3 / 1016); background: var(--new) }
 
 .overlay { position: absolute; inset: 0; pointer-events: none }
 .pen-line { opacity: 0; transition: opacity 500ms }

@@ -115,6 +115,8 @@ view Square(cell: Cell) {
     none => @happening.title
   }
 
+  live is_new = @place is some(at) and desk.is_new(desk.panels[at])
+
   <button
     id="cell-{cell}"
     class="plain square"
@@ -122,6 +124,7 @@ view Square(cell: Cell) {
     class.open={not desk.drawn.cells.is_empty() and desk.drawn.can_step_to(cell)}
     class.hinted={desk.hinted_cell == cell}
     aria-label={@label}
+    aria-description={if @is_new { "A new scene" } else { none }}
     tabindex={if cell == @cursor { 0 } else { -1 }}
     on.focus={@last_focused = cell}
     // A pointer's press has been dealt with by now, so this is only for the keyboard's.
@@ -130,5 +133,6 @@ view Square(cell: Cell) {
     <Picture
       subject={if @place is some(at) { :read(desk.panels[at]) } else { :unread(@happening) }}
     />
+    if @is_new { <span class="new">"New"</span> }
   </button>
 }

@@ -8,6 +8,7 @@ import ./rules/endings { Ending }
 import ./rules/gestures { after_drag, after_press }
 import ./rules/issue { Issue, IssueNumber }
 import ./rules/margin { Hint, Margin }
+import ./rules/story { Panel }
 import ./rules/strip { Strip }
 import ./rules/trail { Cell, Trail }
 
@@ -38,6 +39,9 @@ pub live sound_steps = @margin.sound_steps(@drawn)
 // The hunt is off in an issue that doesn't have that ending.
 pub live hunted = @advertised.first_where(ending => ending == @chosen_ending)
 
+// Whether a panel's scene has yet to be collected.
+pub fn is_new(panel: Panel) -> Bool { not album.clippings.has(panel.scene) }
+
 // The panel that a hint says to press, if there's one showing.
 pub live hinted_cell: Cell? = match @remark {
   some(:hint(:step_to(cell))) => cell
@@ -66,8 +70,9 @@ fn change_to(next: Draft) {
 
 fn on_finishing(strip: Strip) {
   is_discovery = not album.has_found(strip.draft.issue, strip.ending)
+  scenes_added = strip.panels().count(panel => is_new(panel))
   album.keep(strip)
-  reader.unveil(strip, is_discovery)
+  reader.unveil(reader.News { strip, is_discovery, scenes_added })
 }
 
 fn redraw(trail: Trail) { change_to(Draft { issue: @issue_number, trail }) }

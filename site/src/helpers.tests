@@ -5,15 +5,35 @@
 //     4 butcher   5 garden   6 bees        7 banana
 //     8 well      9 kiss     a constable   b rain
 //     c doctor    d piano    e thief       f drain
+import json
 import test_tabs { BrowserTab, css, open_blank_tab }
 
 // rules/issue.tests works this story out by hand. It ends in Top Billing.
 pub const top_billing = "401237bfedc89a65"
 
+// Three strips that have 42 scenes between them.
+pub const strip_a = "1-401237bfedc89a65"
+pub const strip_b = "1-01548cdefb7326a9"
+pub const strip_c = "5-73210456a98cdefb"
+
 // Opens the first issue with a trail already drawn. It has few frames, since each one is slow.
 pub fn open_with_trail(code: Str) -> BrowserTab {
   tab = open_blank_tab()
   tab.store(:local, "draft", "1-{code}")
+  tab.visit("/")
+  tab.set_frame_rate(2)
+  tab
+}
+
+// The page takes this for another tab's save.
+pub fn store_shelf(tab: BrowserTab, codes: List<Text>) {
+  tab.store(:local, "strips", "\{\"codes\": {json.encode(codes)}}")
+}
+
+pub fn open_with_shelf(codes: List<Text>, draft: Str = "1-") -> BrowserTab {
+  tab = open_blank_tab()
+  store_shelf(tab, codes)
+  tab.store(:local, "draft", draft)
   tab.visit("/")
   tab.set_frame_rate(2)
   tab

@@ -13,6 +13,7 @@
 .ending { width: 250px; margin: 4px; rotate: -2deg; background: var(--ink); box-shadow: var(--drop) }
 .words { display: grid; gap: 8px }
 .standing { margin: 0; font-weight: 700 }
+.added { width: fit-content; margin: 0; padding: 0 8px; background: var(--new); color: white; font-weight: 700 }
 h2 { margin: 0; color: var(--red); font-size: clamp(1.9rem, 5vw, 3.4rem); line-height: 1.05 }
 .actions { display: flex; flex-wrap: wrap; gap: 8px; margin-top: 6px }
 .close { position: absolute; top: 0; right: 0 }
@@ -28,6 +29,7 @@ h2 { margin: 0; color: var(--red); font-size: clamp(1.9rem, 5vw, 3.4rem); line-h
   .reader { padding: 10px }
   .ending { width: 220px }
   .words { text-align: center }
+  .added { margin-inline: auto }
   .actions { justify-content: center }
   .frames { grid-template-columns: repeat(2, 1fr); gap: 5px }
 }

@@ -15,8 +15,12 @@ import ./rules/strip { Strip }
 
 var showing: Strip? = none
 
-// The strip that has just earned its ending a tick, until it has been read.
-var discovery: Strip? = none
+// What a strip brought to the shelf. A discovery is one that earned its ending a tick.
+pub data News { strip: Strip, is_discovery: Bool, scenes_added: Int }
+
+// The news of the strip that has just been finished, until it has been read.
+var news: News? = none
+live news_showing = if @news?.strip == @showing { @news } else { none }
 
 pub fn open(strip: Strip) {
   unveil.stop()
@@ -24,16 +28,16 @@ pub fn open(strip: Strip) {
 }
 
 // Opens a strip that has just been finished, once its last panel has had a moment to itself.
-pub action unveil(strip: Strip, is_discovery: Bool) {
+pub action unveil(latest: News) {
   restart if running
 
-  @discovery = if is_discovery { strip } else { none }
+  @news = latest
   await sleep(1200ms)
-  if desk.strip == strip { @showing = strip }
+  if desk.strip == latest.strip { @showing = latest.strip }
 }
 
 fn close() {
-  if @discovery == @showing { @discovery = none }
+  if @news_showing is not none { @news = none }
   @showing = none
 }
 
@@ -93,7 +97,7 @@ fn standing(strip: Strip) -> Text {
     return "This browser can't keep your strips, so save this one as a picture."
   }
 
-  if @discovery == strip {
+  if @news_showing?.is_discovery == true {
     "A new ending! This strip is on your shelf."
   } else {
     "This strip is on your shelf."
@@ -116,6 +120,9 @@ view Heading(strip: Strip) {
     </div>
     <div class="words">
       <p class="standing">{standing(strip)}</p>
+      if @news_showing?.scenes_added is some(count) and count > 0 and album.strips.has(strip) {
+        <p class="added">"It added {count.with_noun("scene", "scenes")} to your scrapbook."</p>
+      }
       <h2>{strip.ending.title}</h2>
       <div class="actions">
         <button class="primary" on.click={draw_another(strip)}>

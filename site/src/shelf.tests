@@ -1,26 +1,12 @@
-import json
 import random
-import test_tabs { BrowserTab, css, in_row, open_blank_tab, open_tab, wait }
-import ./helpers { click_along, open_with_trail, top_billing }
+import test_tabs { BrowserTab, css, in_row, open_tab, wait }
+import ./helpers { click_along, open_with_shelf, open_with_trail, store_shelf, top_billing }
 
 with test_tabs
 
 fn shelved(tab: BrowserTab) -> List<Text> { tab.texts(css(".shelf .label")) }
 
 fn stamped(tab: BrowserTab) -> List<Text> { tab.texts(css(".advert:has(.stamp) .title")) }
-
-// The page takes this for another tab's save.
-fn store_shelf(tab: BrowserTab, codes: List<Text>) {
-  tab.store(:local, "strips", "\{\"codes\": {json.encode(codes)}}")
-}
-
-fn open_with_shelf(codes: List<Text>) -> BrowserTab {
-  tab = open_blank_tab()
-  store_shelf(tab, codes)
-  tab.visit("/")
-  tab.set_frame_rate(2)
-  tab
-}
 
 test "a finished page is kept once, and stamps its ending in that issue alone" {
   tab = open_with_trail(top_billing[..15])

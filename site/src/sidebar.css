@@ -57,6 +57,8 @@
 
 .portrait { width: min(100%, 21dvh); margin-inline: auto }
 .close-up { display: none }
+.new { width: fit-content; margin: 0; padding: 0 10px; border-radius: 5px 5px 0 0; background: var(--new); color: white; font-size: 0.8rem; font-weight: 800; text-transform: uppercase }
+.new.collected { visibility: hidden }
 .close-up, .pip > :global(canvas) { width: min(100%, 360px); margin-inline: auto }
 h2 { margin: 0; font-size: 1.05rem; text-align: center }
 .things { display: flex; flex-wrap: wrap; justify-content: center; gap: 4px; margin: 0; padding: 0; list-style: none }

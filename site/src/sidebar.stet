@@ -97,7 +97,10 @@ pub view PipCard() {
     } else {
       // On a phone the panels are too small to read, so the latest one is shown large here.
       if desk.panels.last() is some(panel) {
-        <div class="close-up"><Picture subject={:read(panel)} sharpness={3.0}/></div>
+        <div class="close-up">
+          <p class="new" class.collected={not desk.is_new(panel)}>"New scene"</p>
+          <Picture subject={:read(panel)} sharpness={3.0}/>
+        </div>
       }
       <div class="portrait"><Picture subject={:portrait(@pip)}/></div>
     }
