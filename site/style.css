@@ -59,6 +59,7 @@ button:not(.plain):focus-visible { outline: 3px solid var(--yellow); outline-off
 }
 
 .beside { display: grid; gap: 14px }
+.pickers { display: grid; gap: 8px }
 
 .sheet {
   display: grid;

@@ -5,6 +5,7 @@ import ./desk
 import ./hunt { Clue, Endings }
 import ./picture { Picture }
 import ./reader { Reader }
+import ./scrapbook { Scrapbook, ScrapbookButton }
 import ./shelf { Shelf }
 import ./sidebar { IssuePicker, PipCard, Tools }
 
@@ -23,7 +24,7 @@ view Page() {
           <h1>
             <span class="sr-only">"Read It Any Way Round"</span><Picture subject={:masthead}/>
           </h1>
-          <IssuePicker/>
+          <div class="pickers"><IssuePicker/><ScrapbookButton/></div>
         </header>
         <Tools/>
         <PipCard/>
@@ -31,6 +32,7 @@ view Page() {
       <div class="sheet"><Board/><Endings/><Clue/></div>
     </div>
     <Shelf/>
+    <Scrapbook/>
     <Reader/>
     <toasts.ToastList/>
   </main>

@@ -6,7 +6,7 @@
 //     8 well      9 kiss     a constable   b rain
 //     c doctor    d piano    e thief       f drain
 import json
-import test_tabs { BrowserTab, css, open_blank_tab }
+import test_tabs { BrowserTab, TestColor, css, open_blank_tab }
 
 // rules/issue.tests works this story out by hand. It ends in Top Billing.
 pub const top_billing = "401237bfedc89a65"
@@ -72,3 +72,21 @@ pub fn trail_shown(tab: BrowserTab) -> Text {
 
   numbered.sorted().map(((_, cell)) => cell.hex(1)).join("")
 }
+
+// Colors from the middles of some pixels of a picture's canvas, which is 480 by 400.
+pub fn colors_at(tab: BrowserTab, holder: Str, spots: [(Int, Int)]) -> List<TestColor> {
+  canvas = css("{holder} canvas")
+  size = tab.bounding_box(canvas)
+  spots.map(
+    ((x, y)) => tab.color_at(
+      canvas,
+      size.width * (F64(x) + 0.5) / 480.0,
+      size.height * (F64(y) + 0.5) / 400.0,
+    )
+  )
+}
+
+pub fn open_scrapbook(tab: BrowserTab) { tab.click(css(".opener")) }
+
+// The selector of a scene's place in the scrapbook, counting from 1.
+pub fn scrap(event: Str, place: Int) -> Text { "#scraps-{event} li:nth-child({place})" }

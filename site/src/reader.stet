@@ -12,6 +12,7 @@ import ./picture { Picture }
 import ./rules/captions { caption, last_words }
 import ./rules/story { hero_after }
 import ./rules/strip { Strip }
+import ./scrapbook
 
 var showing: Strip? = none
 
@@ -86,6 +87,7 @@ fn download(strip: Strip) {
 fn draw_another(strip: Strip) {
   desk.open_issue(strip.draft.issue)
   close()
+  scrapbook.close()
 }
 
 fn standing(strip: Strip) -> Text {

@@ -1,5 +1,5 @@
 import test_tabs { BrowserTab, TestColor, css, open_tab, role, wait }
-import ./helpers { click_along, drag_along, open_with_trail, top_billing, trail_shown }
+import ./helpers { click_along, drag_along, colors_at, open_with_trail, top_billing, trail_shown }
 
 with test_tabs
 
@@ -137,19 +137,10 @@ test "a phone's close-up is of the latest panel" {
   expect sky(tab, ".close-up") == "fff0b8"
 }
 
-// Colors from the middles of some pixels of a picture's canvas, which is 480 by 400. They include a
-// row across the caption, since that's different in every scene.
+// These include a row across the caption, since that's different in every scene.
 fn swatches(tab: BrowserTab, holder: Str) -> List<TestColor> {
-  canvas = css("{holder} canvas")
-  size = tab.bounding_box(canvas)
   spots = List.filled_by(12, at => (190 + at * 9, 26)) + [(120, 300), (240, 220), (360, 280)]
-  spots.map(
-    ((x, y)) => tab.color_at(
-      canvas,
-      size.width * (F64(x) + 0.5) / 480.0,
-      size.height * (F64(y) + 0.5) / 400.0,
-    )
-  )
+  colors_at(tab, holder, spots)
 }
 
 test "once a page is reversed, each of its canvases shows that panel of the new strip" {

@@ -142,6 +142,9 @@ pub table Scene | event: Event | cue: Cue | gains: List<Thing> | loses: List<Thi
   just_looking      | :pedlar    | :otherwise        | []                    | []                            | none
 }
 
+// An event's scenes, in the order in which they win.
+pub fn Event.scenes(self) -> List<Scene> { Scene.all.filter(scene => scene.event == self) }
+
 pub fn scene_for(event: Event, pip: Hero) -> Scene {
   claim never panics
   claim result.event == event and result.cue.fits(pip)

@@ -1,0 +1,87 @@
+// The scrapbook: every scene of every event, whether it's collected or missing.
+import icons { Icon }
+import widgets/dialog
+import ./album
+import ./picture { Picture }
+import ./reader
+import ./rules/arrivals { scene_clue }
+import ./rules/captions { caption }
+import ./rules/script { Event, Scene }
+
+var is_open = false
+
+fn open() {
+  // A strip that has just been finished mustn't come up over the scrapbook.
+  reader.unveil.stop()
+  @is_open = true
+}
+
+pub fn close() { @is_open = false }
+
+fn tally(scenes: [Scene]) -> Text {
+  "{scenes.count(scene => album.clippings.has(scene))} of {scenes.size}"
+}
+
+fn turn_to(happening: Event) {
+  Window.focus("scraps-{happening.name}")
+  Window.scroll_to("scraps-{happening.name}")
+}
+
+pub view ScrapbookButton() {
+  <button class="opener" aria-haspopup="dialog" on.click={open()}>
+    <span>"Scrapbook"</span>" "<b>{tally(Scene.all)}</b>
+  </button>
+}
+
+pub view Scrapbook() {
+  if not @is_open { return }
+
+  <dialog.Dialog class="scrapbook" aria-label="Scrapbook" on.close={close()}>
+    <header>
+      <h2>"Scrapbook "<small>{tally(Scene.all)}</small></h2>
+      <button aria-label="Close the scrapbook" autofocus on.click={close()}>
+        <Icon name={icons.x}/>
+      </button>
+    </header>
+    <p class="about">
+      "A scene is here while a strip on your shelf has it. If two of an event's scenes fit Pip, the first wins."
+    </p>
+    <nav aria-label="Events">
+      for happening in Event.all key happening {
+        <button class="plain" on.click={turn_to(happening)}>
+          "{happening.title} "<small>{tally(happening.scenes())}</small>
+        </button>
+      }
+    </nav>
+    for happening in Event.all key happening {
+      <section id="scraps-{happening.name}" aria-label={happening.title} tabindex="-1">
+        <h3>"{happening.title} "<small>{tally(happening.scenes())}</small></h3>
+        <ol>
+          for scene in happening.scenes() key scene { <Scrap scene={scene}/> }
+        </ol>
+      </section>
+    }
+  </dialog.Dialog>
+}
+
+view Scrap(scene: Scene) {
+  live clipping = album.clippings.get(scene)
+
+  <li class="scrap">
+    if @clipping is some(clipping) {
+      <button
+        class="plain clipping"
+        aria-label="{caption(scene)} Read the strip."
+        on.click={reader.open(clipping.strip)}
+      >
+        <Picture subject={:read(clipping.panel)}/>
+        <span class="source"><Icon name={icons.book_open}/>"Read the strip"</span>
+      </button>
+    } else {
+      <div class="gap">
+        <span aria-hidden="true">"?"</span><span class="source">"Missing"</span>
+      </div>
+    }
+    <p class="arrival">{scene_clue(scene)}</p>
+  </li>
+}
