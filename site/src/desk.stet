@@ -7,7 +7,7 @@ import ./rules/draft { Draft }
 import ./rules/endings { Ending }
 import ./rules/gestures { after_drag, after_press }
 import ./rules/issue { Issue, IssueNumber }
-import ./rules/margin { Hint, Margin }
+import ./rules/margin { Goal, Hint, Margin }
 import ./rules/story { Panel }
 import ./rules/strip { Strip }
 import ./rules/trail { Cell, Trail }
@@ -103,5 +103,5 @@ pub fn hunt(ending: Ending) {
 }
 
 pub fn ask_for_hint() {
-  @remark = @margin.hint(@drawn, @hunted).map(hint => :hint(hint))
+  @remark = @margin.hint(@drawn, Goal { ending: @hunted }).map(hint => :hint(hint))
 }

@@ -4,6 +4,7 @@ import ./album
 import ./desk
 import ./picture { Picture }
 import ./rules/endings { Ending, clue }
+import ./rules/margin { Goal }
 import ./rules/trail { Trail }
 
 live within_reach = desk.margin.within_reach(desk.drawn)
@@ -38,11 +39,11 @@ view Advert(ending: Ending) {
 }
 
 fn odds(ending: Ending) -> Text {
-  total = desk.margin.ways_to(ending, Trail()).size
+  total = desk.margin.ways_to(Goal { ending }, Trail()).size
   ways = total.with_noun("way", "ways")
   if desk.drawn.cells.is_empty() { return "This page has {ways} to get there." }
   if desk.strip?.ending == ending { return "You got there!" }
-  left = desk.margin.ways_to(ending, desk.drawn).size
+  left = desk.margin.ways_to(Goal { ending }, desk.drawn).size
   if left == 0 {
     "Your path has missed it. Ask for a hint."
   } else {

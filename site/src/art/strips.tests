@@ -1,7 +1,7 @@
 import ../rules/draft { Draft }
 import ../rules/hero { Hero }
 import ../rules/issue { Issue }
-import ../rules/margin { Margin }
+import ../rules/margin { Goal, Margin }
 import ../rules/script { Scene }
 import ../rules/trail { Trail }
 
@@ -27,7 +27,7 @@ test "a strip can be drawn for every ending, and with every digit in its issue" 
   for number in [1, 203, 456, 789] {
     ways = Margin(Issue(number))
     for ending in ways.advertised() {
-      draft = Draft { issue: number, trail: ways.ways_to(ending, Trail())[0] }
+      draft = Draft { issue: number, trail: ways.ways_to(Goal { ending }, Trail())[0] }
       expect sheet(Strip.of(draft) else panic("a tour is finished"), 6) is :layers(_)
     }
   }

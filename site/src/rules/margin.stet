@@ -1,14 +1,39 @@
-// The endings that an issue advertises, and the ways to reach them.
-import ./endings { Ending }
+// The endings that an issue advertises, the scenes that it plays, and the ways to reach them.
+import ./endings { Ending, ending_for }
 import ./issue { Issue }
+import ./script { Scene }
 import ./tours { all_tours }
 import ./trail { Cell, Trail, cell_count }
 
-data Trial { tour: Trail, ending: Ending }
+// What's hunted, all of which one strip has to have. With neither, any way of finishing will do.
+pub data Goal { ending: Ending? = none, scene: Scene? = none }
+
+pub spec fn is_goal(issue: Issue, tour: Trail, goal: Goal) -> Bool {
+  tour.cells.size == cell_count
+    and (goal.ending is none or issue.ending(tour) == goal.ending)
+    and (goal.scene is none or any panel in issue.read(tour) { panel.scene == goal.scene })
+}
+
+// Whether some way of going on from these panels gets what's hunted.
+pub spec fn leads_to(issue: Issue, start: [Cell], goal: Goal) -> Bool {
+  any tour: Trail {
+    start.is_prefix_of(tour.cells) and is_goal(issue, tour, goal)
+  }
+}
+
+data Trial { tour: Trail, ending: Ending, scenes: List<Scene> }
+
+fn Trial.meets(self, goal: Goal) -> Bool {
+  (goal.ending is none or goal.ending == @ending)
+    and (goal.scene is none or @scenes.any(scene => scene == goal.scene))
+}
 
 pub type Margin { pub readonly issue: Issue, trials: List<Trial> }
-  // Each trial is a finished trail, with the ending that this issue gives it.
+  // Each trial is a finished trail, with the ending and the scenes that this issue gives it.
   claim every trial in @trials { @issue.ending(trial.tour) == trial.ending }
+  claim every trial in @trials {
+    trial.scenes == @issue.read(trial.tour).map(panel => panel.scene)
+  }
   // Every finished trail has been tried.
   claim every tour: Trail {
     if tour.cells.size == cell_count {
@@ -20,23 +45,39 @@ pub fn Margin.new(issue: Issue) -> Margin {
   claim result.issue == issue
 
   candidates = all_tours()
-  trials = candidates.map(tour => Trial {
-    tour,
-    ending: issue.ending(tour) else panic("a tour is finished"),
+  trials = candidates.map(tour => {
+    panels = issue.read(tour)
+    Trial {
+      tour,
+      ending: ending_for(panels[cell_count - 1].leaving),
+      scenes: panels.map(panel => panel.scene),
+    }
   })
 
   Margin { issue, trials }
 }
 
-// The finished trails that begin with `start` and reach this ending.
-pub fn Margin.ways_to(self, ending: Ending, start: Trail) -> List<Trail> {
+// The finished trails that begin with `start` and get what's hunted.
+pub fn Margin.ways_to(self, goal: Goal, start: Trail) -> List<Trail> {
   claim every tour: Trail {
-    result.has(tour) == (tour.begins_with(start) and @issue.ending(tour) == ending)
+    result.has(tour) == (tour.begins_with(start) and is_goal(@issue, tour, goal))
+  }
+
+  // A way is a finished trail that has been tried, and not just a start that plays the scene.
+  claim every tour in result {
+    any trial in @trials { trial.tour == tour }
   }
 
   @trials
-    .filter(trial => trial.ending == ending and trial.tour.begins_with(start))
+    .filter(trial => trial.meets(goal) and trial.tour.begins_with(start))
     .map(trial => trial.tour)
+}
+
+// Whether any finished trail of this issue plays the scene.
+pub fn Margin.has_scene(self, scene: Scene) -> Bool {
+  claim result == leads_to(@issue, [], Goal { scene })
+
+  @trials.any(trial => trial.meets(Goal { scene }))
 }
 
 // The endings that someone who has drawn `start` can still get.
@@ -68,22 +109,10 @@ pub fn Margin.advertised(self) -> List<Ending> {
   @within_reach(Trail())
 }
 
-// The next move toward an ending. To back up is to keep only that many panels.
+// The next move toward what's hunted. To back up is to keep only that many panels.
 pub type Hint = step_to(Cell) | back_up(keep: Size) | arrived
 
-// With no ending to hunt, any way of finishing will do.
-spec fn is_goal(issue: Issue, tour: Trail, hunted: Ending?) -> Bool {
-  tour.cells.size == cell_count and (hunted is none or issue.ending(tour) == hunted)
-}
-
-// Whether some way of going on from these panels gets what's hunted.
-spec fn leads_to(issue: Issue, start: [Cell], hunted: Ending?) -> Bool {
-  any tour: Trail {
-    start.is_prefix_of(tour.cells) and is_goal(issue, tour, hunted)
-  }
-}
-
-pub fn Margin.hint(self, drawn: Trail, hunted: Ending?) -> Hint? {
+pub fn Margin.hint(self, drawn: Trail, hunted: Goal) -> Hint? {
   claim never panics
   claim (result is not none) == leads_to(@issue, [], hunted)
   claim if result is some(:arrived) { is_goal(@issue, drawn, hunted) }
@@ -100,8 +129,7 @@ pub fn Margin.hint(self, drawn: Trail, hunted: Ending?) -> Hint? {
   claim if result is some(:step_to(cell)) { drawn.then(cell) is not none }
   claim if result is some(:back_up(_)) { not leads_to(@issue, drawn.cells, hunted) }
 
-  candidates =
-    @trials.filter(trial => hunted is none or hunted == trial.ending).map(trial => trial.tour)
+  candidates = @trials.filter(trial => trial.meets(hunted)).map(trial => trial.tour)
   closest = try candidates.max_by(tour => tour.shared_start(drawn))
   prove is_goal(@issue, closest, hunted)
   shared = closest.shared_start(drawn)
@@ -126,9 +154,9 @@ pub fn Margin.sound_steps(self, drawn: Trail) -> Size {
   claim never panics
   claim result <= drawn.cells.size
   claim every count in 0..=drawn.cells.size {
-    leads_to(@issue, drawn.cells[..count], none) == (count <= result)
+    leads_to(@issue, drawn.cells[..count], Goal {}) == (count <= result)
   }
 
   proof trail.some_trail_is_finished()
-  if @hint(drawn, none) is some(:back_up(keep)) { keep } else { drawn.cells.size }
+  if @hint(drawn, Goal {}) is some(:back_up(keep)) { keep } else { drawn.cells.size }
 }
