@@ -9,7 +9,7 @@ limits site
   only site/src/album, site/src/app, site/src/board, site/src/desk, site/src/hunt, site/src/painter, site/src/picture, site/src/reader, site/src/scrapbook, site/src/shelf, site/src/sidebar may use ports
 
   // Only the views see the whole trail, so a panel's drawing can't look ahead along it.
-  only site/src/app, site/src/board, site/src/hunt, site/src/reader, site/src/sidebar may use site/src/desk.stet
+  only site/src/app, site/src/board, site/src/hunt, site/src/reader, site/src/scrapbook, site/src/sidebar may use site/src/desk.stet
 
   // The painter needs the browser, but has no business with chance, the clock or the shelf.
   nobody may use Random, Clock.now

@@ -9,6 +9,7 @@
   --yellow: #ffd23f;
   --pencil: #4d7fb3;
   --new: #17803a;
+  --hunted: #7440bd;
   --line: 2.5px solid var(--ink);
   --drop: 4px 4px 0 var(--ink);
   --radius: 6px;

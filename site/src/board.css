@@ -51,7 +51,26 @@
   text-transform: uppercase;
 }
 
-.square:has(.new)::before { content: ""; position: absolute; inset: calc(100cqw * 3 / 1016); background: var(--new) }
+.square:not(.hunted):has(.new)::before { content: ""; position: absolute; inset: calc(100cqw * 3 / 1016); background: var(--new) }
+
+.square.hunted::before { content: ""; position: absolute; inset: 0; background: var(--hunted) }
+
+.target {
+  position: absolute;
+  top: 24%;
+  right: -2%;
+  z-index: 1;
+  display: grid;
+  width: max(17%, 22px);
+  padding: 2px;
+  border: 2px solid white;
+  border-radius: 50%;
+  background: var(--hunted);
+  color: white;
+  pointer-events: none;
+}
+
+.target :global(svg) { width: 100%; height: auto; stroke-width: 3 }
 
 .overlay { position: absolute; inset: 0; pointer-events: none }
 .pen-line { opacity: 0; transition: opacity 500ms }

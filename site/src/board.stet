@@ -1,4 +1,5 @@
 // The sixteen panels, and drawing on them by pointer or by keyboard.
+import icons { Icon }
 import ./desk
 import ./picture { Picture }
 import ./rules/captions { caption }
@@ -107,6 +108,13 @@ pub view Board() {
   </div>
 }
 
+table marks(is_new: Bool, is_hunted: Bool) -> Str? {
+  true  | true  => "A new scene, in the hunted scene's panel"
+  true  | false => "A new scene"
+  false | true  => "The hunted scene's panel"
+  false | false => none
+}
+
 view Square(cell: Cell) {
   live happening = desk.margin.issue.event_at(cell)
   live place = desk.drawn.cells.find(cell)
@@ -116,6 +124,7 @@ view Square(cell: Cell) {
   }
 
   live is_new = @place is some(at) and desk.is_new(desk.panels[at])
+  live is_hunted = desk.hunted.scene?.event == @happening
 
   <button
     id="cell-{cell}"
@@ -123,8 +132,9 @@ view Square(cell: Cell) {
     class.latest={desk.drawn.cells.last() == cell}
     class.open={not desk.drawn.cells.is_empty() and desk.drawn.can_step_to(cell)}
     class.hinted={desk.hinted_cell == cell}
+    class.hunted={@is_hunted}
     aria-label={@label}
-    aria-description={if @is_new { "A new scene" } else { none }}
+    aria-description={marks(@is_new, @is_hunted)}
     tabindex={if cell == @cursor { 0 } else { -1 }}
     on.focus={@last_focused = cell}
     // A pointer's press has been dealt with by now, so this is only for the keyboard's.
@@ -134,5 +144,6 @@ view Square(cell: Cell) {
       subject={if @place is some(at) { :read(desk.panels[at]) } else { :unread(@happening) }}
     />
     if @is_new { <span class="new">"New"</span> }
+    if @is_hunted { <span class="target"><Icon name={icons.crosshair}/></span> }
   </button>
 }

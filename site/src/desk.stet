@@ -8,6 +8,7 @@ import ./rules/endings { Ending }
 import ./rules/gestures { after_drag, after_press }
 import ./rules/issue { Issue, IssueNumber }
 import ./rules/margin { Goal, Hint, Margin }
+import ./rules/script { Scene }
 import ./rules/story { Panel }
 import ./rules/strip { Strip }
 import ./rules/trail { Cell, Trail }
@@ -23,9 +24,10 @@ var draft = saved_draft(:tab) else saved_draft(:local) else Draft { issue: 1, tr
 
 pub var history = undo.History<Draft>.new()
 var chosen_ending: Ending? = none
+var chosen_scene: Scene? = none
 
 // The page's answer to the last thing that was done, which lasts until the next.
-pub type Remark = refused | hint(Hint)
+pub type Remark = refused | hint(Hint) | no_way
 pub var remark: Remark? = none
 
 pub live issue_number = @draft.issue
@@ -36,8 +38,11 @@ pub live strip = Strip.of(@draft)
 pub live advertised = @margin.advertised()
 pub live sound_steps = @margin.sound_steps(@drawn)
 
-// The hunt is off in an issue that doesn't have that ending.
-pub live hunted = @advertised.first_where(ending => ending == @chosen_ending)
+// A hunt is off in an issue that doesn't have its ending or its scene.
+pub live hunted = Goal {
+  ending: @advertised.first_where(ending => ending == @chosen_ending),
+  scene: if @chosen_scene is some(scene) and @margin.has_scene(scene) { scene } else { none },
+}
 
 // Whether a panel's scene has yet to be collected.
 pub fn is_new(panel: Panel) -> Bool { not album.clippings.has(panel.scene) }
@@ -99,9 +104,15 @@ pub fn take_back() {
 // Choosing the ending that's already hunted calls the hunt off.
 pub fn hunt(ending: Ending) {
   @remark = none
-  @chosen_ending = if @hunted == ending { none } else { ending }
+  @chosen_ending = if @hunted.ending == ending { none } else { ending }
+}
+
+// Choosing none calls the hunt off.
+pub fn hunt_scene(scene: Scene?) {
+  @remark = none
+  @chosen_scene = scene
 }
 
 pub fn ask_for_hint() {
-  @remark = @margin.hint(@drawn, Goal { ending: @hunted }).map(hint => :hint(hint))
+  @remark = if @margin.hint(@drawn, @hunted) is some(hint) { :hint(hint) } else { :no_way }
 }

@@ -90,3 +90,8 @@ pub fn open_scrapbook(tab: BrowserTab) { tab.click(css(".opener")) }
 
 // The selector of a scene's place in the scrapbook, counting from 1.
 pub fn scrap(event: Str, place: Int) -> Text { "#scraps-{event} li:nth-child({place})" }
+
+pub fn hunt_scene(tab: BrowserTab, event: Str, place: Int) {
+  open_scrapbook(tab)
+  tab.click(css("{scrap(event, place)} .hunt"))
+}

@@ -28,8 +28,10 @@ li { margin: 0; min-width: 0 }
 
 .clue {
   grid-column: 1 / -1;
-  display: grid;
-  place-content: center;
+  display: flex;
+  gap: 10px;
+  align-items: center;
+  justify-content: center;
   min-height: 2.5rem;
   margin: 0;
   padding: 0 10px;
@@ -39,7 +41,13 @@ li { margin: 0; min-width: 0 }
   font-size: 0.85rem;
   line-height: 1.25;
   text-align: center;
+  outline: none;
 }
+
+.clue p { margin: 0 }
+.clue button { flex: none }
+.for-scene { display: block }
+.for-scene b { color: var(--hunted) }
 
 @media (width < 1180px) {
   .margin { padding: 0 6px; border: none }

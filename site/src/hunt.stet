@@ -1,8 +1,9 @@
-// The endings in the margin, and the clue for the one that's being hunted.
+// The endings in the margin, and the clues for whatever is being hunted.
 import icons { Icon }
 import ./album
 import ./desk
 import ./picture { Picture }
+import ./rules/arrivals { scene_clue }
 import ./rules/endings { Ending, clue }
 import ./rules/margin { Goal }
 import ./rules/trail { Trail }
@@ -26,7 +27,7 @@ view Advert(ending: Ending) {
   <button
     class="plain advert"
     class.out-of-reach={@is_out_of_reach}
-    aria-pressed={desk.hunted == ending}
+    aria-pressed={desk.hunted.ending == ending}
     aria-description={if @is_out_of_reach { "Out of reach on this path" } else { none }}
     on.click={desk.hunt(ending)}
   >
@@ -38,27 +39,45 @@ view Advert(ending: Ending) {
   </button>
 }
 
-fn odds(ending: Ending) -> Text {
-  total = desk.margin.ways_to(Goal { ending }, Trail()).size
-  ways = total.with_noun("way", "ways")
-  if desk.drawn.cells.is_empty() { return "This page has {ways} to get there." }
-  if desk.strip?.ending == ending { return "You got there!" }
-  left = desk.margin.ways_to(Goal { ending }, desk.drawn).size
-  if left == 0 {
-    "Your path has missed it. Ask for a hint."
-  } else {
-    "Still open: {left} of {ways}."
+// An ending or a scene is only hunted in an issue that has it, so it takes both to leave no way.
+pub const no_way = "No path of this issue has both."
+
+live total = desk.margin.ways_to(desk.hunted, Trail()).size
+
+fn odds() -> Text {
+  if @total == 0 { return no_way }
+  ways = @total.with_noun("way", "ways")
+  is_both = desk.hunted.ending is not none and desk.hunted.scene is not none
+  if desk.drawn.cells.is_empty() {
+    return "This page has {ways} to get {if is_both { "both" } else { "there" }}."
   }
+
+  left = desk.margin.ways_to(desk.hunted, desk.drawn).size
+  still_open = "Still open{if is_both { " for both" } else { "" }}: {left} of {ways}."
+  if left > 0 {
+    return if desk.drawn.is_finished() { "You got there!" } else { still_open }
+  }
+
+  "{if desk.hunted.scene is none { "Your path has missed it." } else { still_open }} Ask for a hint."
 }
 
 pub view Clue() {
-  <p class="clue" aria-live="polite">
-    if desk.hunted is some(ending) {
-      <span><b>"{ending.title}: "</b>{clue(ending)}" "<em>{odds(ending)}</em></span>
-    } else {
-      <span>
+  <div class="clue" tabindex="-1">
+    <p aria-live="polite">
+      if desk.hunted.scene is some(scene) {
+        <span class="for-scene"><b>"{scene.title()}: "</b>{scene_clue(scene)}" "</span>
+      }
+      if desk.hunted.ending is some(ending) {
+        <span><b>"{ending.title}: "</b>{clue(ending)}" "</span>
+      }
+      if desk.hunted == Goal {} {
         "Pick an ending to hunt. They fade as your path rules them out, and if a story fits two, the one listed first wins."
-      </span>
+      } else {
+        <em>{odds()}</em>
+      }
+    </p>
+    if desk.hunted.scene is not none {
+      <button aria-label="Call off the scene" on.click={desk.hunt_scene(none)}>"Call off"</button>
     }
-  </p>
+  </div>
 }

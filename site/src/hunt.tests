@@ -1,5 +1,8 @@
-import test_tabs { BrowserTab, css, open_tab }
-import ./helpers { click_along, open_with_trail, top_billing }
+import test_tabs { BrowserTab, css, open_tab, role }
+import ./helpers {
+  click_along, hunt_scene, open_scrapbook, open_with_shelf, open_with_trail, square, strip_a,
+  top_billing, trail_shown,
+}
 
 with test_tabs
 
@@ -8,6 +11,16 @@ fn open_endings(tab: BrowserTab) -> List<Text> {
 }
 
 fn odds_shown(tab: BrowserTab) -> Text { tab.texts(css(".clue em")).join("") }
+
+fn follow_hints(tab: BrowserTab) {
+  for _ in 0..17 {
+    if tab.has_text(css(".prompt"), "The end") { break }
+    tab.click("Hint")
+    tab.click(
+      if tab.has_text(css(".prompt"), "start over") { "Start over" } else { css(".hinted") }
+    )
+  }
+}
 
 test "endings fade as the path rules them out, until only its own is left" {
   tab = open_tab("/")
@@ -45,14 +58,7 @@ test "doing what the hints say reaches the ending, even from a dead end" {
   tab.set_frame_rate(2)
   click_along(tab, "1548")
   tab.click(title)
-  for _ in 0..17 {
-    if tab.has_text(css(".prompt"), "The end") { break }
-    tab.click("Hint")
-    tab.click(
-      if tab.has_text(css(".prompt"), "start over") { "Start over" } else { css(".hinted") }
-    )
-  }
-
+  follow_hints(tab)
   expect tab.texts(css(".prompt")) == ["The end: {title}"]
   expect odds_shown(tab) == "You got there!"
 }
@@ -83,4 +89,92 @@ test "on a finished page, a hint says whether the hunt is over" {
   tab.click("Doing Time")
   tab.click("Hint")
   expect tab.texts(css(".prompt"))[0].starts_with("For Doing Time, ")
+}
+
+fn hint_given(tab: BrowserTab) -> Text {
+  tab.click("Hint")
+  tab.texts(css(".prompt")).join("")
+}
+
+fn hunt_dogs_kiss(tab: BrowserTab) { hunt_scene(tab, "kiss", 7) }
+
+test "a hunted scene has its panel marked, its ways counted, and hints that lead to it" {
+  set_time_limit(120s)
+  tab = open_with_trail("")
+  hunt_dogs_kiss(tab)
+  expect tab.count(role(:dialog)) == 0 and tab.name_of(css(".square.hunted")) == "A kiss"
+  expect tab.attribute(square(9), "aria-description") == "The hunted scene's panel"
+  expect tab.has_text(
+    css(".clue"),
+    "A kiss, scene 7: Pip must arrive with the dog, and with no ring",
+  )
+  expect not tab.screen().contains("For the dog.")
+  expect odds_shown(tab) == "This page has 4 ways to get there."
+  click_along(tab, "401237")
+  expect odds_shown(tab) == "Still open: 3 of 4 ways."
+  click_along(tab, "6")
+  expect odds_shown(tab) == "Still open: 1 of 4 ways."
+  expect hint_given(tab) == "For the scene, try the constable."
+  click_along(tab, "5")
+  expect odds_shown(tab) == "Still open: 0 of 4 ways. Ask for a hint."
+  expect hint_given(tab) == "For the scene, go back to panel 7."
+  follow_hints(tab)
+  expect trail_shown(tab) == "4012376abfedc895" and odds_shown(tab) == "You got there!"
+  expect hint_given(tab) == "You made it! Pick another scene in the scrapbook to hunt."
+}
+
+test "with an ending too, the counts and hints are for one strip that has both" {
+  set_time_limit(120s)
+  tab = open_with_trail("4012376")
+  hunt_dogs_kiss(tab)
+  expect trail_shown(tab) == "4012376"
+  tab.click("Top Billing")
+  expect odds_shown(tab) == "Still open for both: 1 of 3 ways."
+  tab.click("Full House")
+  expect odds_shown(tab) == "Still open for both: 0 of 1 way. Ask for a hint."
+  expect hint_given(tab) == "For the scene and Full House, start over from another panel."
+  follow_hints(tab)
+  expect trail_shown(tab) == "37bfedc840126a95" and odds_shown(tab) == "You got there!"
+}
+
+test "if no path has both, the page and Hint say so, and the ending fades just as it did" {
+  tab = open_with_trail("4012376")
+  unfaded = open_endings(tab)
+  hunt_dogs_kiss(tab)
+  tab.click("Wedding Bells")
+  expect odds_shown(tab) == "No path of this issue has both."
+  expect hint_given(tab) == "No path of this issue has both." and tab.count(css(".hinted")) == 0
+  expect open_endings(tab) == unfaded and unfaded.has("Wedding Bells")
+  tab.press_in("Call off the scene", "enter")
+  expect odds_shown(tab) == "Still open: 3 of 59 ways." and tab.count(css(".square.hunted")) == 0
+  expect tab.texts(css(".prompt")) == ["7 of 16 panels read. Where next?"]
+  expect tab.is_focused(css(".clue"))
+}
+
+test "a scene that has played on a path that can't be finished has no way open" {
+  tab = open_with_trail("")
+  hunt_scene(tab, "dog", 1)
+  expect odds_shown(tab) == "This page has 108 ways to get there."
+  click_along(tab, "401265")
+  expect tab.name_of(square(0)) == "2. A dog: One sausage buys a friend for life."
+  expect odds_shown(tab) == "Still open: 0 of 108 ways. Ask for a hint."
+  expect hint_given(tab) == "For the scene, go back to panel 4."
+}
+
+test "a collected scene can be hunted, and another takes its place and its hint's" {
+  tab = open_with_shelf([strip_a])
+  hunt_dogs_kiss(tab)
+  tab.click("Hint")
+  open_scrapbook(tab)
+  expect tab.name_of(css(".scrap.hunted .hunt")) == "Keep hunting: A kiss, scene 7"
+  tab.press_in("Hunt it: A dog, scene 1", "enter")
+  expect tab.name_of(css(".square.hunted")) == "A dog" and tab.count(css(".hinted")) == 0
+  expect odds_shown(tab) == "This page has 108 ways to get there."
+}
+
+test "a finished page that has the ending but not the scene hasn't got there" {
+  tab = open_with_trail(top_billing)
+  tab.click("Top Billing")
+  hunt_scene(tab, "kiss", 8)
+  expect odds_shown(tab).starts_with("Still open for both: 0 of ")
 }

@@ -2,6 +2,7 @@
 import icons { Icon }
 import widgets/dialog
 import ./album
+import ./desk
 import ./picture { Picture }
 import ./reader
 import ./rules/arrivals { scene_clue }
@@ -25,6 +26,11 @@ fn tally(scenes: [Scene]) -> Text {
 fn turn_to(happening: Event) {
   Window.focus("scraps-{happening.name}")
   Window.scroll_to("scraps-{happening.name}")
+}
+
+fn hunt(scene: Scene) {
+  desk.hunt_scene(scene)
+  close()
 }
 
 pub view ScrapbookButton() {
@@ -66,8 +72,10 @@ pub view Scrapbook() {
 
 view Scrap(scene: Scene) {
   live clipping = album.clippings.get(scene)
+  live is_hunted = desk.hunted.scene == scene
+  live hunting = if @is_hunted { "Keep hunting" } else { "Hunt it" }
 
-  <li class="scrap">
+  <li class="scrap" class.hunted={@is_hunted}>
     if @clipping is some(clipping) {
       <button
         class="plain clipping"
@@ -83,5 +91,10 @@ view Scrap(scene: Scene) {
       </div>
     }
     <p class="arrival">{scene_clue(scene)}</p>
+    if desk.margin.has_scene(scene) {
+      <button class="hunt" aria-label="{@hunting}: {scene.title()}" on.click={hunt(scene)}>
+        <Icon name={icons.crosshair}/>{@hunting}
+      </button>
+    }
   </li>
 }

@@ -1,6 +1,7 @@
 // What stands beside the page: the next thing to do, the tools, and how Pip is.
 import icons { Icon }
 import ./desk
+import ./hunt
 import ./picture { Picture }
 import ./reader
 import ./rules/issue { IssueNumber }
@@ -16,6 +17,7 @@ fn prompt() -> Text {
   match desk.remark {
     some(:refused) => "Pick a panel that shares an edge with panel {@read_count}."
     some(:hint(hint)) => advice(hint)
+    some(:no_way) => hunt.no_way
     none => progress()
   }
 }
@@ -34,11 +36,18 @@ fn progress() -> Text {
 }
 
 fn advice(hint: Hint) -> Text {
-  goal = if desk.hunted is some(ending) { "For {ending.title}" } else { "To finish" }
+  goal = match (desk.hunted.scene, desk.hunted.ending) {
+    (none, none) => "To finish"
+    (none, some(ending)) => "For {ending.title}"
+    (some(_), none) => "For the scene"
+    (some(_), some(ending)) => "For the scene and {ending.title}"
+  }
+
   match hint {
     :step_to(cell) => "{goal}, try {desk.margin.issue.event_at(cell).title.lower_ascii()}."
     :back_up(0) => "{goal}, start over from another panel."
     :back_up(keep) => "{goal}, go back to panel {keep}."
+    :arrived if desk.hunted.scene is not none => "You made it! Pick another scene in the scrapbook to hunt."
     :arrived => "You made it! Pick another ending in the margin to hunt."
   }
 }
@@ -68,7 +77,7 @@ pub view IssuePicker() {
 
 pub view Tools() {
   <section class="tools" aria-label="Tools">
-    <p class="prompt" class.trouble={desk.remark == :refused or @is_stranded} role="status">
+    <p class="prompt" class.trouble={desk.remark is some(:refused | :no_way) or @is_stranded} role="status">
       {prompt()}
     </p>
     <div class="buttons">

@@ -145,6 +145,11 @@ pub table Scene | event: Event | cue: Cue | gains: List<Thing> | loses: List<Thi
 // An event's scenes, in the order in which they win.
 pub fn Event.scenes(self) -> List<Scene> { Scene.all.filter(scene => scene.event == self) }
 
+// A name that gives nothing away, as in "A kiss, scene 7".
+pub fn Scene.title(self) -> Text {
+  "{@event.title}, scene {@event.scenes().count(other => Int(other) <= Int(self))}"
+}
+
 pub fn scene_for(event: Event, pip: Hero) -> Scene {
   claim never panics
   claim result.event == event and result.cue.fits(pip)
