@@ -60,6 +60,7 @@ ol { display: grid; grid-template-columns: repeat(auto-fit, minmax(125px, 1fr));
 .gap { border: 2px dashed var(--pencil); background: var(--paper); color: #3a6694 }
 .gap > :first-child { display: grid; place-content: center; aspect-ratio: 240 / 200; font-size: 3rem; font-weight: 800; font-style: italic }
 
+.elsewhere { margin: 0; padding: 1px 4px; background: var(--ink); color: white; font-size: 0.8rem; font-weight: 700; text-align: center }
 .hunt { width: 100%; font-size: 0.8rem }
 .hunted .gap, .hunted .clipping { box-shadow: 0 0 0 4px var(--hunted) }
 .hunted .hunt { color: var(--hunted) }

@@ -7,9 +7,17 @@ import ./picture { Picture }
 import ./reader
 import ./rules/arrivals { scene_clue }
 import ./rules/captions { caption }
+import ./rules/debuts { find_debuts }
+import ./rules/issue { IssueNumber }
 import ./rules/script { Event, Scene }
 
 var is_open = false
+
+live debuts = find_debuts()
+
+fn debut_of(scene: Scene) -> IssueNumber {
+  @debuts.get(scene) else panic("every scene is in some issue")
+}
 
 fn open() {
   // A strip that has just been finished mustn't come up over the scrapbook.
@@ -31,6 +39,11 @@ fn turn_to(happening: Event) {
 fn hunt(scene: Scene) {
   desk.hunt_scene(scene)
   close()
+}
+
+fn hunt_elsewhere(scene: Scene) {
+  desk.open_issue(debut_of(scene))
+  hunt(scene)
 }
 
 pub view ScrapbookButton() {
@@ -94,6 +107,12 @@ view Scrap(scene: Scene) {
     if desk.margin.has_scene(scene) {
       <button class="hunt" aria-label="{@hunting}: {scene.title()}" on.click={hunt(scene)}>
         <Icon name={icons.crosshair}/>{@hunting}
+      </button>
+    } else {
+      offer = "Hunt in issue {debut_of(scene)}"
+      <p class="elsewhere">"Not in this issue"</p>
+      <button class="hunt" aria-label="{offer}: {scene.title()}" on.click={hunt_elsewhere(scene)}>
+        {offer}
       </button>
     }
   </li>

@@ -126,3 +126,36 @@ test "it fits across any window, and a laptop has an event's scenes in one row" 
   kisses = tab.bounding_boxes(css("#scraps-kiss li"))
   expect kisses.size == 8 and kisses.all(it => it.y == kisses[0].y)
 }
+
+test "the first issue lacks just four scenes, and offers the first issue that has each" {
+  tab = open_tab("/")
+  open_scrapbook(tab)
+  expect tab.texts(css(".elsewhere")) == List.filled(4, "Not in this issue")
+  expect tab.count(css(".hunt")) == 87
+  for (event, place, issue) in [
+    ("rain", 1, 2), ("drain", 4, 2), ("butcher", 1, 3), ("banana", 4, 7),
+  ] {
+    expect tab.texts(css("{scrap(event, place)} .elsewhere + .hunt")) == ["Hunt in issue {issue}"]
+  }
+}
+
+test "accepting an offer opens that issue and hunts there, and the hunt is off after Undo" {
+  tab = open_with_shelf([], draft: "4-159d")
+  expect tab.name_of(css("#cell-13")) == "4. A kiss: Rosa sees the bump, and kisses it better."
+  open_scrapbook(tab)
+  expect tab.texts(css("{scrap("kiss", 6)} .elsewhere")) == ["Not in this issue"]
+  tab.click("Hunt in issue 1: A kiss, scene 6")
+  expect tab.count(role(:dialog)) == 0 and tab.is_visible("Issue 1") and trail_shown(tab) == ""
+  expect tab.texts(css(".clue em")) == ["This page has 36 ways to get there."]
+  expect tab.name_of(css(".square.hunted")) == "A kiss"
+
+  tab.click("Undo")
+  expect tab.is_visible("Issue 4") and trail_shown(tab) == "159d"
+  expect tab.count(css(".square.hunted")) == 0 and tab.has_text(css(".clue"), "Pick an ending")
+  tab.click("Hint")
+  expect tab.has_text(css(".prompt"), "To finish, ")
+
+  // As with an ending, it's on again in an issue that has the scene.
+  for _ in 0..3 { tab.click("Previous issue") }
+  expect tab.name_of(css(".square.hunted")) == "A kiss"
+}

@@ -47,7 +47,8 @@ fn advice(hint: Hint) -> Text {
     :step_to(cell) => "{goal}, try {desk.margin.issue.event_at(cell).title.lower_ascii()}."
     :back_up(0) => "{goal}, start over from another panel."
     :back_up(keep) => "{goal}, go back to panel {keep}."
-    :arrived if desk.hunted.scene is not none => "You made it! Pick another scene in the scrapbook to hunt."
+    :arrived if desk.hunted.scene is not none =>
+      "You made it! Pick another scene in the scrapbook to hunt."
     :arrived => "You made it! Pick another ending in the margin to hunt."
   }
 }
@@ -77,7 +78,11 @@ pub view IssuePicker() {
 
 pub view Tools() {
   <section class="tools" aria-label="Tools">
-    <p class="prompt" class.trouble={desk.remark is some(:refused | :no_way) or @is_stranded} role="status">
+    <p
+      class="prompt"
+      class.trouble={desk.remark is some(:refused | :no_way) or @is_stranded}
+      role="status"
+    >
       {prompt()}
     </p>
     <div class="buttons">
