@@ -47,20 +47,22 @@ button:not(.plain):focus-visible { outline: 3px solid var(--yellow); outline-off
 
 /* The page is as large as it can be with all sixteen panels in the window. */
 .desk {
-  --side-width: 228px;
+  --clue-height: 40px;
   --margin-width: clamp(186px, 23dvh, 260px);
-  --board-width: min(
-    max(100dvh - 96px, 520px) * 254 / 214,
-    100vw - var(--side-width) - var(--margin-width) - 92px
-  );
+  --room: calc(100vw - var(--margin-width) - 92px);
+  --board-width: min(max(100dvh - 56px - var(--clue-height), 480px) * 254 / 214, var(--room) - 228px);
+  --side-width: min(var(--room) - var(--board-width), 290px);
   display: grid;
   grid-template-columns: var(--side-width) auto;
   gap: 16px;
   align-items: start;
 }
 
-.beside { display: grid; gap: 14px }
-.pickers { display: grid; gap: 8px }
+.desk:has(.for-scene) { --clue-height: 66px }
+
+.beside { display: flex; flex-direction: column; gap: 12px; min-height: min(100dvh - 30px, 860px) }
+.beside h1 { width: min(100%, 25dvh); margin-inline: auto }
+.pickers { display: flex; flex-wrap: wrap; gap: 6px 10px; justify-content: center }
 
 .sheet {
   display: grid;
@@ -77,22 +79,47 @@ button:not(.plain):focus-visible { outline: 3px solid var(--yellow); outline-off
 /* With no room at the side, the margin goes along the bottom of the page. */
 @media (width < 1180px) {
   .desk { --margin-width: 0px }
+  .desk:has(.for-scene) { --clue-height: 84px }
   .sheet { grid-template-columns: var(--board-width) }
 }
 
 @media (width < 1000px) {
   main { grid-template-columns: minmax(0, 820px); padding: 8px 8px 32px }
-  .desk { grid-template-columns: minmax(0, 1fr); gap: 12px }
+  .desk { --spare-height: 56px; display: flex; flex-direction: column; gap: 12px; align-items: stretch }
   .beside, .sheet { display: contents }
-  .beside header { order: -2; display: flex; align-items: center; justify-content: space-between }
-  .beside h1 { width: 160px }
+  .beside header { order: -3; display: flex; align-items: center; justify-content: space-between }
+  .beside h1 { flex: 0 1 160px; margin: 0 }
+  .pickers { flex-direction: column }
 
   /* A finger on the panels draws, so they never take up the whole window. */
   .sheet .board {
-    order: -1;
-    width: min(100%, (100svh - 56px) * 254 / 214);
+    order: -2;
+    width: min(100%, (100svh - var(--spare-height)) * 254 / 214);
     margin-inline: auto;
     background: var(--paper);
     box-shadow: 0 0 0 3px var(--paper);
   }
+
+  /* What's hunted comes next to the panels, and stays in sight on the way down to the endings. */
+  .sheet .clue { order: 1 }
+  .sheet .clue.hunting { position: sticky; top: 0; z-index: 2; order: -1 }
+}
+
+@media (width < 1000px) and (aspect-ratio < 4 / 3) {
+  .desk:has(.hunting) { --spare-height: min(190px, 40svh) }
+}
+
+/* A phone on its side has room for it beside the panels, and none below. */
+@media (width < 1000px) and (aspect-ratio >= 4 / 3) {
+  .desk:has(.hunting) {
+    display: grid;
+    grid-template: repeat(5, auto) / min(100% - 250px, (100svh - 56px) * 254 / 214) minmax(0, 1fr);
+  }
+
+  .desk:has(.hunting) :is(header, .tools, .pip, .margin) { grid-column: 1 / -1 }
+  .desk:has(.hunting) .board { grid-area: 2 / 1 }
+  .desk:has(.hunting) .tools { grid-row: 3 }
+  .desk:has(.hunting) .pip { grid-row: 4 }
+  .desk:has(.hunting) .margin { grid-row: 5 }
+  .sheet .clue.hunting { grid-area: 2 / 2 / -1; align-self: start; flex-wrap: wrap }
 }

@@ -29,7 +29,7 @@ view Page() {
         <Tools/>
         <PipCard/>
       </div>
-      <div class="sheet"><Board/><Endings/><Clue/></div>
+      <div class="sheet"><Board/><Clue/><Endings/></div>
     </div>
     <Shelf/>
     <Scrapbook/>

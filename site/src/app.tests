@@ -1,5 +1,5 @@
-import test_tabs { css, open_tab }
-import ./helpers { open_with_trail, top_billing }
+import test_tabs { BrowserTab, css, open_tab }
+import ./helpers { hunt_scene, open_with_shelf, open_with_trail, strip_a, top_billing }
 
 with test_tabs
 
@@ -44,6 +44,71 @@ test "in any window, the page fits across and the panels leave a thumb's width f
   }
 
   expect faults == []
+}
+
+fn is_in_window(tab: BrowserTab, selector: Str, width: Int, height: Int) -> Bool {
+  box = tab.bounding_box(css(selector))
+  box.x >= 0.0
+    and box.y >= 0.0
+    and box.x + box.width <= F64(width)
+    and box.y + box.height <= F64(height)
+}
+
+// The last three have the most to list and explain, of all the issues' stories.
+test "a laptop shows the whole of Pip's card" {
+  set_time_limit(120s)
+  code = each(strip_a, "320-37bfea62159dc840", "672-6a951237bfedc840", "300-401598cdefba623")
+  tab = open_with_shelf([], draft: code)
+  tab.resize(1366, 768)
+  expect is_in_window(tab, ".pip", 1366, 768) and is_in_window(tab, ".reason", 1366, 768)
+}
+
+// These are the longest clues.
+fn open_hunting(has_scene: Bool, has_ending: Bool) -> BrowserTab {
+  tab = open_with_trail("4012376")
+  if has_scene { hunt_scene(tab, "rain", 4) }
+  if has_ending { tab.click("Sick in Bed") }
+  tab
+}
+
+test "a laptop and a phone show the panels, what's hunted and Hint without scrolling" {
+  set_time_limit(120s)
+  (has_scene, has_ending) = each((true, false), (false, true), (true, true))
+  tab = open_hunting(has_scene, has_ending)
+  for (width, height) in [(1366, 768), (1366, 650), (1024, 700), (390, 844), (820, 1180)] {
+    tab.resize(width, height)
+    tab.scroll_by(css("html"), 0.0, -2000.0)
+    for part in [".board", ".clue", ".buttons"] { expect is_in_window(tab, part, width, height) }
+  }
+}
+
+test "in any window that has room for both, the panels and the clue fit in it together" {
+  set_time_limit(120s)
+  tab = open_hunting(true, true)
+  var faults = List<Text>()
+  for (width, height) in [
+    (320, 568), (568, 320), (700, 600), (844, 390), (999, 800), (1000, 600), (1180, 600),
+    (1920, 1080),
+  ] {
+    tab.resize(width, height)
+    tab.scroll_by(css("html"), 0.0, -2000.0)
+    (board, clue) = (tab.bounding_box(css(".board")), tab.bounding_box(css(".clue")))
+    if max(board.y + board.height, clue.y + clue.height) - board.y > F64(height)
+        or board.overlaps(clue)
+        or tab.overflows_horizontally(css("html")) {
+      faults.push("{width}x{height}")
+    }
+  }
+
+  expect faults == []
+}
+
+test "on a phone, the clue is in sight when its ending is picked, far below the panels" {
+  tab = open_tab("/")
+  (width, height) = each((390, 844), (844, 390))
+  tab.resize(width, height)
+  tab.click("Home for Tea")
+  expect tab.bounding_box(css(".board")).y < 0.0 and is_in_window(tab, ".clue", width, height)
 }
 
 test "nothing that someone does at random breaks the page" {

@@ -144,6 +144,6 @@ view Square(cell: Cell) {
       subject={if @place is some(at) { :read(desk.panels[at]) } else { :unread(@happening) }}
     />
     if @is_new { <span class="new">"New"</span> }
-    if @is_hunted { <span class="target"><Icon name={icons.crosshair}/></span> }
+    if @is_hunted { <span class="target"><Icon name={icons.search}/></span> }
   </button>
 }

@@ -27,12 +27,11 @@ li { margin: 0; min-width: 0 }
 .stamp :global(svg) { stroke-width: 4 }
 
 .clue {
-  grid-column: 1 / -1;
   display: flex;
   gap: 10px;
   align-items: center;
   justify-content: center;
-  min-height: 2.5rem;
+  min-height: var(--clue-height);
   margin: 0;
   padding: 0 10px;
   border: 2px solid var(--ink);
@@ -45,9 +44,18 @@ li { margin: 0; min-width: 0 }
 }
 
 .clue p { margin: 0 }
-.clue button { flex: none }
-.for-scene { display: block }
+.clue button:not(.plain) { flex: none; width: 6.8em; padding: 4px; font-size: 0.8rem; line-height: 1.15; white-space: normal }
+.clue:has(.for-scene) { padding-block: 2px; font-size: 0.8rem }
+.for-scene, .for-scene ~ em { display: block }
+.for-scene ~ em { font-weight: 700 }
 .for-scene b { color: var(--hunted) }
+
+@media (width >= 1180px) {
+  .clue { grid-area: 2 / 1 / auto / -1 }
+
+  /* In a short window the endings mustn't push the clue out of sight. */
+  .advert :global(canvas) { max-width: 10.8dvh; margin-inline: auto }
+}
 
 @media (width < 1180px) {
   .margin { padding: 0 6px; border: none }
@@ -56,5 +64,5 @@ li { margin: 0; min-width: 0 }
 
 @media (width < 1000px) {
   .margin { padding: 10px; border: var(--line); background: var(--paper); color: var(--ink) }
-  .clue { padding: 8px }
+  .clue, .clue:has(.for-scene) { padding: 8px }
 }

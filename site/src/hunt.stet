@@ -62,7 +62,7 @@ fn odds() -> Text {
 }
 
 pub view Clue() {
-  <div class="clue" tabindex="-1">
+  <div class="clue" class.hunting={desk.hunted != Goal {}} tabindex="-1">
     <p aria-live="polite">
       if desk.hunted.scene is some(scene) {
         <span class="for-scene"><b>"{scene.title()}: "</b>{scene_clue(scene)}" "</span>
@@ -77,7 +77,7 @@ pub view Clue() {
       }
     </p>
     if desk.hunted.scene is not none {
-      <button aria-label="Call off the scene" on.click={desk.hunt_scene(none)}>"Call off"</button>
+      <button on.click={desk.hunt_scene(none)}>"Call off the scene"</button>
     }
   </div>
 }

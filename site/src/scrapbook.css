@@ -1,4 +1,4 @@
-.opener { gap: 6px }
+.opener { flex: auto; flex-direction: column; gap: 0; padding-block: 2px; font-size: 0.85rem; line-height: 1.15 }
 .opener b { color: var(--red) }
 
 .scrapbook {

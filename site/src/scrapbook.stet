@@ -106,7 +106,7 @@ view Scrap(scene: Scene) {
     <p class="arrival">{scene_clue(scene)}</p>
     if desk.margin.has_scene(scene) {
       <button class="hunt" aria-label="{@hunting}: {scene.title()}" on.click={hunt(scene)}>
-        <Icon name={icons.crosshair}/>{@hunting}
+        <Icon name={icons.search}/>{@hunting}
       </button>
     } else {
       offer = "Hunt in issue {debut_of(scene)}"

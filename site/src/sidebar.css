@@ -1,6 +1,6 @@
 .issues {
   display: flex;
-  gap: 10px;
+  gap: 4px;
   align-items: center;
   justify-content: center;
   color: white;
@@ -57,9 +57,9 @@
 
 .portrait { width: min(100%, 21dvh); margin-inline: auto }
 .close-up { display: none }
-.new { width: fit-content; margin: 0; padding: 0 10px; border-radius: 5px 5px 0 0; background: var(--new); color: white; font-size: 0.8rem; font-weight: 800; text-transform: uppercase }
+.new { width: fit-content; margin: -1.1rem 0 0; padding: 0 10px; border-radius: 5px 5px 0 0; background: var(--new); color: white; font-size: 0.8rem; font-weight: 800; line-height: 1.1rem; text-transform: uppercase }
 .new.collected { visibility: hidden }
-.close-up, .pip > :global(canvas) { width: min(100%, 360px); margin-inline: auto }
+.close-up, .finale { width: min(100%, 360px); margin-inline: auto }
 h2 { margin: 0; font-size: 1.05rem; text-align: center }
 .things { display: flex; flex-wrap: wrap; justify-content: center; gap: 4px; margin: 0; padding: 0; list-style: none }
 
@@ -78,6 +78,14 @@ h2 { margin: 0; font-size: 1.05rem; text-align: center }
 .things .fresh { font-weight: 700; box-shadow: 0 0 0 2px var(--yellow) }
 .reason { margin: 0; font-size: 0.85rem; line-height: 1.3; text-align: center }
 .reason b { display: block }
+
+/* The card has what's left of the window's height, and its picture gives way to its words. */
+@media (width >= 1000px) {
+  .pip { display: flex; flex: auto; flex-direction: column; gap: 6px }
+  .portrait, .finale { display: grid; flex: 1 0 90px; place-items: center; width: 100%; container-type: size }
+  .portrait :global(canvas), .finale :global(canvas) { width: min(100cqw, 100cqh * 240 / 200) }
+  .portrait :global(canvas) { max-width: 28dvh }
+}
 
 @media (width < 1000px) {
   .tools { gap: 12px }

@@ -106,7 +106,7 @@ pub view PipCard() {
 
   <section class="pip" aria-label="Pip">
     if desk.strip is some(strip) {
-      <Picture subject={:finale(strip.ending, @pip)} sharpness={3.0}/>
+      <div class="finale"><Picture subject={:finale(strip.ending, @pip)} sharpness={3.0}/></div>
       <button class="primary" on.click={reader.open(strip)}>"Read the strip"</button>
     } else {
       // On a phone the panels are too small to read, so the latest one is shown large here.
