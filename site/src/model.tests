@@ -3,17 +3,25 @@
 // just the story of a path, and works out everything else in its own way.
 import random { Rng }
 import test_tabs { BrowserTab, css, open_blank_tab }
-import ./helpers { drag_along, square }
+import ./helpers { drag_along, hunt_scene, square }
 import ./rules/captions { caption }
 import ./rules/endings { Ending }
 import ./rules/issue { Issue }
+import ./rules/script { Scene }
 import ./rules/story { Panel, hero_after }
 import ./rules/trail { Trail }
 
 with test_tabs
 
 data Sheet { number: Int, path: List<Int> }
-data Model { now: Sheet, earlier: List<Sheet> = [], shelf: List<Sheet> = [] }
+
+data Model {
+  now: Sheet,
+  earlier: List<Sheet> = [],
+  shelf: List<Sheet> = [],
+  scene: Scene? = none,
+  ending: Ending? = none,
+}
 
 fn open_steps(path: [Int]) -> List<Int> {
   cells = List.filled_by(16, cell => cell)
@@ -43,6 +51,29 @@ fn titles_reached(number: Int, start: List<Int>) -> List<Text> {
   Ending.all.filter(ending => reached.has(ending)).map(ending => "{ending.title}")
 }
 
+fn scenes_of(number: Int, path: [Int]) -> List<Scene> {
+  panels_of(number, path).map(panel => panel.scene)
+}
+
+fn ways(number: Int, start: List<Int>, scene: Scene?, ending: Ending?) -> Int {
+  completions(start).count(
+    path => (ending is none or ending_of(number, path) == ending)
+      and (scene is none or scenes_of(number, path).any(played => played == scene))
+  )
+}
+
+// A hunt is off while the open issue lacks what's hunted.
+fn Model.hunted(self) -> (Scene?, Ending?) {
+  scene = if @scene is not none and ways(@now.number, [], @scene, none) > 0 { @scene } else { none }
+  ending = if @ending is not none and ways(@now.number, [], none, @ending) > 0 {
+    @ending
+  } else {
+    none
+  }
+
+  (scene, ending)
+}
+
 fn Model.go_to(edit self, next: Sheet) {
   if next == @now { return }
   @earlier.push(@now)
@@ -68,6 +99,47 @@ fn Sheet.prompt(self) -> Text {
   if sound < @path.size { "Go back to panel {sound}." } else { "{sound} of 16 panels read." }
 }
 
+fn expect_scenes_shown(tab: BrowserTab, model: Model) {
+  Sheet { number, path } = model.now
+  collected = Set.of(model.shelf.flat_map(kept => scenes_of(kept.number, kept.path)))
+  expect tab.texts(css(".opener b")) == ["{collected.size} of 87"]
+  played = scenes_of(number, path)
+  expect tab.count(css(".square .new")) == played.count(scene => not collected.has(scene))
+  for at, cell in path {
+    if not collected.has(played[at]) { expect tab.count(css("#cell-{cell} .new")) == 1 }
+  }
+}
+
+fn expect_hunt_shown(tab: BrowserTab, model: Model) {
+  Sheet { number, path } = model.now
+  (scene, ending) = model.hunted()
+  expect tab.count(css(".square.hunted")) == if scene is none { 0 } else { 1 }
+  if scene is some(hunted) {
+    expect tab.name_of(css(".square.hunted")).contains(hunted.event.title)
+  }
+
+  odds = tab.texts(css(".clue em")).join("")
+  if scene is none and ending is none {
+    expect odds == ""
+    return
+  }
+
+  (total, open) = (ways(number, [], scene, ending), ways(number, path, scene, ending))
+  expect odds.contains(
+    if total == 0 {
+      "No path of this issue has both."
+    } else if path.is_empty() {
+      "This page has {total} way"
+    } else if path.size == 16 and open == 1 {
+      "You got there!"
+    } else if open == 0 and scene is none {
+      "Your path has missed it."
+    } else {
+      ": {open} of {total} way"
+    }
+  )
+}
+
 fn expect_shown(tab: BrowserTab, model: Model) {
   Sheet { number, path } = model.now
   for cell in 0..16 { expect tab.name_of(square(cell)) == model.now.label(cell) }
@@ -86,6 +158,8 @@ fn expect_shown(tab: BrowserTab, model: Model) {
   expect tab.texts(css(".things li")) == pip.things.map(thing => "{thing.label}")
   expect tab.texts(css(".shelf .label"))
     == model.shelf.map(kept => "{ending_of(kept.number, kept.path).title} Issue {kept.number}")
+  expect_scenes_shown(tab, model)
+  expect_hunt_shown(tab, model)
 }
 
 type Move =
@@ -98,6 +172,8 @@ type Move =
   | undo
   | reload
   | next_issue
+  | hunt_scene
+  | hunt_ending
 
 fn make(move: Move, tab: BrowserTab, edit model: Model, edit rng: Rng) {
   Sheet { number, path } = copy model.now
@@ -133,11 +209,27 @@ fn make(move: Move, tab: BrowserTab, edit model: Model, edit rng: Rng) {
     }
     :reload => {
       tab.reload()
-      model.earlier.clear()
+      model = Model { now: model.now, shelf: model.shelf }
     }
     :next_issue => {
       tab.click("Next issue")
       model.go_to(Sheet { number: number + 1, path: [] })
+    }
+    :hunt_scene => {
+      // Some way of going on plays it, if there is one, so that the counts aren't all 0.
+      tour = rng.choice(completions(path)) else rng.choice(completions([])) else return
+      scene = rng.choice(scenes_of(number, tour)) else return
+      hunt_scene(
+        tab,
+        scene.event.name,
+        Scene.all[..Int(scene) + 1].count(it => it.event == scene.event),
+      )
+      model.scene = scene
+    }
+    :hunt_ending => {
+      ending = ending_of(number, rng.choice(completions(path)) else return)
+      tab.click(css(".advert .title", text: ending.title))
+      model.ending = if model.hunted().1 == ending { none } else { ending }
     }
   }
 }
@@ -161,7 +253,7 @@ test "the page shows what a plain model does, after every move" {
   rng.shuffle(edit moves)
   for move in [Move.step_well, :step_well, :reverse]
       + moves
-      + [:next_issue, :step_on, :undo, :undo] {
+      + [:hunt_scene, :hunt_ending, :next_issue, :step_on, :undo, :undo] {
     make(move, tab, edit model, edit rng)
     expect_shown(tab, model)
   }
