@@ -77,6 +77,10 @@ pub fn Margin.ways_to(self, goal: Goal, start: Trail) -> List<Trail> {
 pub fn Margin.has_scene(self, scene: Scene) -> Bool {
   claim result == leads_to(@issue, [], Goal { scene })
 
+  prove every trial in @trials {
+    trial.meets(Goal { scene }) == is_goal(@issue, trial.tour, Goal { scene })
+  }
+
   @trials.any(trial => trial.meets(Goal { scene }))
 }
 
