@@ -144,6 +144,8 @@ pub fn Margin.hint(self, drawn: Trail, hunted: Goal) -> Hint? {
   }
 
   if shared < drawn.cells.size { return :back_up(shared) }
+
+  // The closest goal begins with all that's drawn, so its next panel is a step toward it.
   prove if drawn.is_finished() {
     identical(closest, drawn)
   } else {
