@@ -2,6 +2,7 @@
 import icons { Icon }
 import widgets/dialog
 import ./album
+import ./board
 import ./desk
 import ./picture { Picture }
 import ./reader
@@ -36,14 +37,15 @@ fn turn_to(happening: Event) {
   Window.scroll_to("scraps-{happening.name}")
 }
 
-fn hunt(scene: Scene) {
+fn hunt(scene: Scene, click: PointerEvent) {
   desk.hunt_scene(scene)
+  board.ignore_repeat_of(click)
   close()
 }
 
-fn hunt_elsewhere(scene: Scene) {
+fn hunt_elsewhere(scene: Scene, click: PointerEvent) {
   desk.open_issue(debut_of(scene))
-  hunt(scene)
+  hunt(scene, click)
 }
 
 pub view ScrapbookButton() {
@@ -105,13 +107,17 @@ view Scrap(scene: Scene) {
     }
     <p class="arrival">{scene_clue(scene)}</p>
     if desk.margin.has_scene(scene) {
-      <button class="hunt" aria-label="{@hunting}: {scene.title()}" on.click={hunt(scene)}>
+      <button class="hunt" aria-label="{@hunting}: {scene.title()}" on.click={hunt(scene, event)}>
         <Icon name={icons.search}/>{@hunting}
       </button>
     } else {
       offer = "Hunt in issue {debut_of(scene)}"
       <p class="elsewhere">"Not in this issue"</p>
-      <button class="hunt" aria-label="{offer}: {scene.title()}" on.click={hunt_elsewhere(scene)}>
+      <button
+        class="hunt"
+        aria-label="{offer}: {scene.title()}"
+        on.click={hunt_elsewhere(scene, event)}
+      >
         {offer}
       </button>
     }

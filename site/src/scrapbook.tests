@@ -1,4 +1,4 @@
-import test_tabs { BrowserTab, TestColor, css, open_tab, role, wait }
+import test_tabs { BrowserTab, TestColor, css, open_blank_tab, open_tab, role, wait }
 import ./helpers {
   click_along, colors_at, open_scrapbook, open_with_shelf, scrap, store_shelf, strip_a, strip_b,
   strip_c, trail_shown,
@@ -158,4 +158,36 @@ test "accepting an offer opens that issue and hunts there, and the hunt is off a
   // As with an ending, it's on again in an issue that has the scene.
   for _ in 0..3 { tab.click("Previous issue") }
   expect tab.name_of(css(".square.hunted")) == "A kiss"
+}
+
+test "on a phone, a finger opens it, turns to the last event and hunts a scene" {
+  tab = open_blank_tab()
+  tab.add_touch_screen()
+  tab.resize(390, 844)
+  tab.visit("/")
+  tab.tap(css(".opener"))
+  tab.tap(css(".scrapbook nav button:last-child"))
+  expect 0.0 < tab.bounding_box(css("#scraps-pedlar h3")).y < 422.0
+  expect 0.0 < tab.bounding_box("Close the scrapbook").y < 60.0
+
+  // The button is now where the finger was, so a tap at once would be taken for a double press.
+  wait(1s)
+  tab.tap("Hunt it: The pedlar, scene 2")
+  expect tab.count(role(:dialog)) == 0 and tab.name_of(css(".square.hunted")) == "The pedlar"
+  expect trail_shown(tab) == "" and tab.bounding_box(css(".board")).y > 0.0
+}
+
+test "a double click on a scene's button doesn't reach the panel that's behind it" {
+  tab = open_with_shelf([], draft: "1-401237bfedc89a6")
+  tab.resize(1366, 768)
+  open_scrapbook(tab)
+  button = "Hunt it: Rain, scene 3"
+  expect tab.bounding_box(button).overlaps(tab.bounding_box(css(".board")))
+  tab.double_click(button)
+  expect tab.count(role(:dialog)) == 0 and trail_shown(tab) == "401237bfedc89a6"
+
+  // A later press in the same place is meant.
+  wait(1s)
+  tab.pointer_down()
+  expect trail_shown(tab) == "401237bfed"
 }
