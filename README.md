@@ -62,6 +62,7 @@ painter has the browser's whole API, so that it puts the right picture on the ri
 tested, by reading pixels.
 
 **Pip carries at most one of each thing.** If he finds a second coin and spends one, he has none.
+It's proved of every panel of every story.
 
 **The first that fits wins.** It's proved that a panel plays the first of its event's scenes that
 fits Pip, that a finished story gets the first ending that fits him after its last panel, and that
@@ -73,24 +74,32 @@ issue opens, the program plays all 552 complete paths. It's proved that this sea
 that the margin's list has just the endings that they reach, and that an ending is out of reach just
 when no way of finishing your path gets there. Showing that list, and fading it, is only tested.
 
-**Hints and warnings are right.** It's proved that there's a hint whenever the issue has the hunted
-ending, that a hinted step is legal and leaves that ending within reach, and that you're told to go
-back only when you have to, and no further than you have to. It's also proved that a dead end is
-found just when the path can't be finished, along with the last panel that can stay. Putting those
-into words, and marking the panel, is only tested.
+**Hints and warnings are right.** It's proved that there's a hint just when one complete path has all
+that's hunted, that a hinted step is legal and leaves that within reach, that you're told to go back
+only when you have to and no further than you have to, and that you're told you've arrived only with
+such a strip. So following Hint always ends in one. It's also proved that a dead end is found just
+when the path can't be finished, along with the last panel that can stay. Putting those into words,
+and marking the panel, is only tested.
 
 **A scene, alone or with an ending, is within reach just when a path that has been tried gets it.**
-Following Hint then always ends in such a strip, going back no further than it must.
+It's proved that the ways still open are just the complete paths that begin with yours and have all
+that's hunted, that a scene is in an issue just when some complete path plays it, and that an issue
+which is offered is the lowest-numbered that has it. That every scene has an issue to offer, and
+that no way is counted twice, is only tested.
 
-**The scrapbook has exactly the scenes that play in the strips on the shelf.**
+**The scrapbook has exactly the scenes that play in the strips on the shelf.** That's proved, and
+so is that each is a panel of the oldest strip that has it. Reading the shelf from storage, the
+counts, the marks on new panels, and that a missing scene gives nothing away, are only tested.
 
-**A scene's clue says exactly how Pip must arrive.**
+**A scene's clue says exactly how Pip must arrive.** It's proved that a scene plays just when its
+own cue fits and none of those that its clue rules out does. The wording is only tested, by reading
+each clue back and trying it on every state of Pip that matters to its event.
 
-**A strip that's been kept or shared may be redrawn, but never retold.** This is only tested. A strip is
-saved as just its issue and its path, and is told afresh each time. So rules/published.tests pins
-the arrangement of all 999 issues, every row of the script and of the endings with its words, and
-some 12,000 whole stories. Every possible path is tested to read back from its code. The drawings
-aren't pinned.
+**A strip that's been kept or shared may be redrawn, but never retold.** This is only tested. A
+strip is saved as just its issue and its path, and is told afresh each time. So
+rules/published.tests pins the arrangement of all 999 issues, every row of the script and of the
+endings with its words, and some 12,000 whole stories. Every possible path is tested to read back
+from its code. The drawings aren't pinned.
 
 These are only tested, too:
 
@@ -101,6 +110,7 @@ These are only tested, too:
   each clue's words mean.
 - The reason that's given for a panel, the counts of ways, Undo, the focus, the shelf and its ticks,
   two tabs at once, links, saved pictures, and the layout from a phone either way up to a laptop.
+- Whatever is hunted is in sight with the panels, and Pip's card fits a window of 1366 by 768.
 
 Nothing checks that a drawing looks like what its caption says.
 
@@ -108,12 +118,14 @@ Nothing checks that a drawing looks like what its caption says.
 
 | In site/src | |
 |-|-|
-| rules/ | Paths, the script, endings and the margin, with their claims. It has no vars or views. The code calls a path a `Trail`, and a complete one a *tour*. |
+| rules/ | Paths, the script, endings, the margin, and the scrapbook's clippings and clues, with their claims. It has no vars or views. The code calls a path a `Trail`, and a complete one a *tour*. |
 | rules/golden/ | The script and the endings as they were published, for rules/published.tests. |
 | art/ | Drawings, as plain values. art/scenes has a file for each event. |
 | painter, picture, subject | Put a drawing on a canvas. |
 | desk, album | The path that's being drawn, and the strips that are kept. |
-| app, board, sidebar, hunt, reader, shelf | The views. |
+| app, board, sidebar, hunt, reader, scrapbook, shelf | The views. |
 
 The page uses Stet's look, icons, dialog, toasts, shortcuts and extra/undo. It leaves out
-widgets/tooltips for the clues, which have to stay in view while you draw, and to work by touch.
+widgets/tooltips for the clues, which have to stay in view while you draw, and to work by touch. The
+scrapbook leaves out widgets/tabs, which would show one event at a time and not all sixteen, and
+extra/data_table, since its rows are pictures in a fixed order, with nothing to sort or filter.
