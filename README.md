@@ -12,6 +12,13 @@ It's written in Stet, whose pages are experimental. It has only been tried in Ch
     stet test --thorough --scripts      # needs Node 22.15 or later, and Chromium
     stet release                        # writes the site to site/dist
 
+## A question for the owner
+
+**Should Pip face the arrow that leaves a panel, and not the one that brought him?** They differ
+only where the path sets off or turns. In 37bfed he still faces right in the bottom corner, with
+his back to the arrow that leaves it. Turning him there would make a panel depend on the one after
+it, which the spec forbids, so he faces the way that he came.
+
 ## How to play
 
 - **Draw** by dragging or tapping from any panel to its neighbors. Drag back or press an earlier
@@ -19,6 +26,10 @@ It's written in Stet, whose pages are experimental. It has only been tried in Ch
   and then draw with the arrows. Backspace steps back, and Ctrl+Z is Undo. Each tab keeps one
   unfinished path through a reload, and a new tab starts from the one that was drawn on last.
   Changing the issue or pressing "Draw a new path" clears it, and Undo brings it back.
+- **Pip faces the way that the path is going.** On the page and in a phone's close-up, a panel is
+  *flopped*, or drawn as its mirror image, if the last sideways step up to it went left. So the
+  first panel never is. The caption stays put. Sounds and the $ on the loot move across, and still
+  read from left to right. Nothing is flopped in a strip, on the shelf or in the scrapbook.
 - **Hunt** an ending by pressing it in the margin, which gives a clue. Endings fade as your path
   rules them out, and Hint shows the next step. If a story fits two endings, it gets the one that's
   listed first.
