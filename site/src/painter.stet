@@ -31,6 +31,7 @@ pub fn paint(pen: CanvasRenderingContext2D, art: Art, medium: Medium = :ink, pro
       paint(pen, part, medium, progress)
       pen.restore()
     }
+    :lettering(part) => paint(pen, part, medium, progress)
   }
 }
 

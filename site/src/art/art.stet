@@ -51,6 +51,8 @@ pub type Art =
   | placed(Matrix, Art)
   | clipped(outline: Text, Art)
   | moving(Motion, Art)
+  // Something to be read, with its middle at the origin. Flopping a picture doesn't reverse it.
+  | lettering(Art)
 
 pub const panel_width = 240
 pub const panel_height = 200
@@ -100,6 +102,21 @@ pub fn Art.at(take self, x: Int, y: Int) -> Art { :placed(Matrix { x: F64(x), y:
 pub fn Art.scaled(take self, factor: F64) -> Art { :placed(Matrix { a: factor, d: factor }, self) }
 
 pub fn Art.flipped(take self) -> Art { :placed(Matrix { a: -1.0 }, self) }
+
+// The mirror image of a panel's picture. Its lettering moves across, and still reads forward.
+pub fn Art.flopped(take self) -> Art {
+  flip_lettering(edit self)
+  @flipped().at(panel_width, 0)
+}
+
+fn flip_lettering(edit art: Art) {
+  match edit art {
+    :mark(_) => {}
+    :layers(parts) => for edit part in parts { flip_lettering(edit part) }
+    :placed(_, part) | :clipped(_, part) | :moving(_, part) => flip_lettering(edit part)
+    :lettering(words) => words = words.flipped()
+  }
+}
 
 // Turns clockwise round the origin.
 pub fn Art.turned(take self, degrees: Int) -> Art {

@@ -76,13 +76,13 @@ pub fn letters(text: Str, color: Color = :ink, weight: F64 = 1.45, gap: F64 = le
     x += width + gap
   }
 
-  :placed(Matrix { c: -0.1 }, group(drawn))
+  :lettering(:placed(Matrix { c: -0.1 }, group(drawn)))
 }
 
 // Fat letters with an outline and a shadow, for a noise or a title.
 pub fn display(text: Str, color: Color) -> Art {
   outline = letters(text, :ink, 4.8, 3.8)
-  group([outline.at(1, 1), outline, letters(text, color, 2.5, 3.8)])
+  :lettering(group([outline.at(1, 1), outline, letters(text, color, 2.5, 3.8)]))
 }
 
 // Keeps text on one line if it fits, and otherwise breaks it into two that are as even as can be.

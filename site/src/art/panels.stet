@@ -1,6 +1,7 @@
-// The picture for each panel. It's a function of the Panel alone, so it can't show anything that
-// comes later on the trail.
+// The picture for each panel. It's a function of the Panel and its Facing alone, so it can't show
+// anything that comes later on the trail.
 import ../rules/captions { caption }
+import ../rules/facing { Facing }
 import ../rules/script { Event }
 import ../rules/story { Panel }
 import ./art { Art }
@@ -45,7 +46,10 @@ pub fn unread_panel(event: Event) -> Art {
   captioned(picture, event.title, :white)
 }
 
-pub fn read_panel(panel: Panel) -> Art { captioned(picture_of(panel), caption(panel.scene)) }
+pub fn read_panel(panel: Panel, facing: Facing = :right) -> Art {
+  picture = picture_of(panel)
+  captioned(if facing == :left { picture.flopped() } else { picture }, caption(panel.scene))
+}
 
 fn picture_of(panel: Panel) -> Art {
   match panel.scene.event {

@@ -84,10 +84,11 @@ pub fn ring() -> Art {
 }
 
 pub fn loot() -> Art {
+  dollar_sign = line("M4 -3C-6 -8 -7 1 0 2C7 3 5 11 -5 7M0 -8V12", :ink, 1.8)
   group([
     shape("M-4 -14L-9 -23H9L4 -14C24 -4 22 16 0 16C-22 16 -24 -4 -4 -14Z", :tan),
     line("M-5 -14H5", :ink, 3.0),
-    line("M4 -3C-6 -8 -7 1 0 2C7 3 5 11 -5 7M0 -8V12", :ink, 1.8),
+    :lettering(dollar_sign),
   ])
 }
 
