@@ -3,6 +3,7 @@ import icons { Icon }
 import ./desk
 import ./picture { Picture }
 import ./rules/captions { caption }
+import ./rules/facing { facing_at }
 import ./rules/gestures { Spot, cells_crossed }
 import ./rules/trail { Cell, Direction, all_cells, neighbor, side }
 
@@ -156,7 +157,13 @@ view Square(cell: Cell) {
     on.click={if event.click_count == 0 { desk.press(cell) }}
   >
     <Picture
-      subject={if @place is some(at) { :read(desk.panels[at]) } else { :unread(@happening) }}
+      subject={
+        if @place is some(at) {
+          :read(desk.panels[at], facing_at(desk.drawn, at))
+        } else {
+          :unread(@happening)
+        }
+      }
     />
     if @is_new { <span class="new">"New"</span> }
     if @is_hunted { <span class="target"><Icon name={icons.search}/></span> }

@@ -7,6 +7,9 @@
 //     c doctor    d piano    e thief       f drain
 import json
 import test_tabs { BrowserTab, TestColor, css, open_blank_tab }
+import ./art/art { Color }
+import ./rules/facing { Facing }
+import ./rules/script { Event }
 
 // rules/issue.tests works this story out by hand. It ends in Top Billing.
 pub const top_billing = "401237bfedc89a65"
@@ -84,6 +87,42 @@ pub fn colors_at(tab: BrowserTab, holder: Str, spots: [(Int, Int)]) -> List<Test
       size.height * (F64(y) + 0.5) / 400.0,
     )
   )
+}
+
+// Whether a picture has this color at a point, in the drawing's own 240 by 200 units.
+pub fn has_color(tab: BrowserTab, holder: Str, x: Int, y: Int, color: Color) -> Bool {
+  found = colors_at(tab, holder, [(2 * x, 2 * y)])[0]
+  (found.r << 16 | found.g << 8 | found.b) == color.rgb
+}
+
+// A spot of scenery that none of an event's scenes covers, and that's on only one side of it.
+table landmark(event: Event) -> (Int, Int, Color) {
+  :rain      => (206, 77, :yellow)
+  :kiss      => (153, 46, :blush)
+  :dog       => (228, 147, :red)
+  :drain     => (189, 188, :slate)
+  :butcher   => (204, 46, :red)
+  :wind      => (222, 74, :orange)
+  :banana    => (201, 131, :cream)
+  :garden    => (212, 62, :yellow)
+  :bees      => (218, 150, :gold)
+  :doctor    => (27, 51, :red)
+  :piano     => (203, 118, :brown)
+  :well      => (149, 57, :red)
+  :cat       => (222, 64, :green)
+  :thief     => (218, 146, :slate)
+  :constable => (226, 78, :yellow)
+  :pedlar    => (223, 171, :brown)
+}
+
+// Which way round an inked picture of this event is, going by its pixels.
+pub fn facing_shown(tab: BrowserTab, holder: Str, event: Event) -> Facing {
+  (x, y, color) = landmark(event)
+  match (has_color(tab, holder, x, y, color), has_color(tab, holder, 239 - x, y, color)) {
+    (true, false) => :right
+    (false, true) => :left
+    else => panic("{holder} doesn't show {event.name} either way round")
+  }
 }
 
 pub fn open_scrapbook(tab: BrowserTab) { tab.click(css(".opener")) }

@@ -148,7 +148,9 @@ view Frames(strip: Strip) {
   <ol class="frames">
     <li aria-hidden="true"><Picture subject={:title_card(strip)}/></li>
     for at, panel in @panels key at {
-      <li><Picture subject={:read(panel)}/><span class="sr-only">{caption(panel.scene)}</span></li>
+      <li>
+        <Picture subject={:read(panel, :right)}/><span class="sr-only">{caption(panel.scene)}</span>
+      </li>
     }
     <li>
       <Picture subject={:finale(strip.ending, hero_after(@panels))}/>

@@ -137,10 +137,12 @@ test "a phone's close-up is of the latest panel" {
   expect sky(tab, ".close-up") == "fff0b8"
 }
 
-// These include a row across the caption, since that's different in every scene.
-fn swatches(tab: BrowserTab, holder: Str) -> List<TestColor> {
-  spots = List.filled_by(12, at => (190 + at * 9, 26)) + [(120, 300), (240, 220), (360, 280)]
-  colors_at(tab, holder, spots)
+// These include a row across the caption, since that's different in every scene. The rest keep off
+// the edges of shapes, which the browser doesn't smooth quite the same way in a mirror image.
+fn swatches(tab: BrowserTab, holder: Str, is_flopped: Bool = false) -> List<TestColor> {
+  below =
+    [(124, 300), (240, 230), (360, 280)].map(((x, y)) => (if is_flopped { 479 - x } else { x }, y))
+  colors_at(tab, holder, List.filled_by(12, at => (190 + at * 9, 26)) + below)
 }
 
 test "once a page is reversed, each of its canvases shows that panel of the new strip" {
@@ -152,7 +154,7 @@ test "once a page is reversed, each of its canvases shows that panel of the new 
   var seen = List<List<TestColor>>()
   for at, digit in "56a98cdefb732104".bytes {
     cell = digit.to_digit(16) else panic("that's a panel")
-    colors = swatches(tab, "#cell-{cell}")
+    colors = swatches(tab, "#cell-{cell}", is_flopped: "98c2104".has(digit))
     expect colors == swatches(tab, ".frames li:nth-child({at + 2})") and not seen.has(colors)
     seen.push(colors)
   }

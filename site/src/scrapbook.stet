@@ -97,7 +97,7 @@ view Scrap(scene: Scene) {
         aria-label="{caption(scene)} Read the strip."
         on.click={reader.open(clipping.strip)}
       >
-        <Picture subject={:read(clipping.panel)}/>
+        <Picture subject={:read(clipping.panel, :right)}/>
         <span class="source"><Icon name={icons.book_open}/>"Read the strip"</span>
       </button>
     } else {

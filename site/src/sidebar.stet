@@ -4,6 +4,7 @@ import ./desk
 import ./hunt
 import ./picture { Picture }
 import ./reader
+import ./rules/facing { facing_at }
 import ./rules/issue { IssueNumber }
 import ./rules/margin { Hint }
 import ./rules/reasons { reason }
@@ -113,7 +114,7 @@ pub view PipCard() {
       if desk.panels.last() is some(panel) {
         <div class="close-up">
           <p class="new" class.collected={not desk.is_new(panel)}>"New scene"</p>
-          <Picture subject={:read(panel)} sharpness={3.0}/>
+          <Picture subject={:read(panel, facing_at(desk.drawn, @read_count - 1))} sharpness={3.0}/>
         </div>
       }
       <div class="portrait"><Picture subject={:portrait(@pip)}/></div>

@@ -7,6 +7,7 @@ import ./art/strips { frame_count, sheet, sheet_size, title_card }
 import ./art/thread { page_height, page_width, pen_line, signposts }
 import ./painter { Medium }
 import ./rules/endings { Ending }
+import ./rules/facing { Facing }
 import ./rules/hero { Hero }
 import ./rules/script { Event }
 import ./rules/story { Panel }
@@ -15,7 +16,7 @@ import ./rules/trail { Trail }
 
 pub type Subject =
   | unread(Event)
-  | read(Panel)
+  | read(Panel, Facing)
   | finale(Ending, Hero)
   | thumbnail(Ending)
   | title_card(Strip)
@@ -28,7 +29,7 @@ pub type Subject =
 pub fn Subject.art(self) -> Art {
   match self {
     :unread(event) => unread_panel(event)
-    :read(panel) => read_panel(panel)
+    :read(panel, facing) => read_panel(panel, facing)
     :finale(ending, pip) => finale(ending, pip)
     :thumbnail(ending) => thumbnail(ending)
     :title_card(strip) => title_card(strip)
@@ -54,4 +55,4 @@ pub fn Subject.medium(self) -> Medium {
   if self is :unread(_) { :pencil } else { :ink }
 }
 
-pub fn Subject.is_inked_slowly(self) -> Bool { self is :unread(_) | :read(_) }
+pub fn Subject.is_inked_slowly(self) -> Bool { self is :unread(_) | :read(_, _) }

@@ -22,6 +22,15 @@ test "a sheet has the title, the panels along the rows in reading order, and the
   expect parts[18] == finale(:stardom, pip).at(1260, 430)
 }
 
+// A saved picture is this sheet.
+test "a sheet flops nothing, even where its trail goes left" {
+  strip = Strip.from_code("1-37bfedc840126a95") else panic("that's a finished trail")
+  :layers(parts) = sheet(strip, 6) else panic("a sheet is a group")
+  robbery = strip.panels()[4]
+  expect robbery.scene == Scene.coin_stolen
+  expect parts[6] == read_panel(robbery, :right).at(1260, 10)
+}
+
 // The lettering panics at a character that it doesn't have.
 test "a strip can be drawn for every ending, and with every digit in its issue" {
   for number in [1, 203, 456, 789] {
