@@ -3,7 +3,7 @@
 // just the story of a path, and works out everything else in its own way.
 import random { Rng }
 import test_tabs { BrowserTab, css, open_blank_tab }
-import ./helpers { drag_along, hunt_scene, square }
+import ./helpers { drag_along, facing_shown, hunt_scene, square }
 import ./rules/captions { caption }
 import ./rules/endings { Ending }
 import ./rules/issue { Issue }
@@ -110,6 +110,16 @@ fn expect_scenes_shown(tab: BrowserTab, model: Model) {
   }
 }
 
+fn expect_flops_shown(tab: BrowserTab, sheet: Sheet) {
+  var is_flopped = false
+  for at, cell in sheet.path {
+    if at > 0 and cell == sheet.path[at - 1] - 1 { is_flopped = true }
+    if at > 0 and cell == sheet.path[at - 1] + 1 { is_flopped = false }
+    facing = facing_shown(tab, "#cell-{cell}", Issue(sheet.number).event_at(cell))
+    expect (facing == :left) == is_flopped
+  }
+}
+
 fn expect_hunt_shown(tab: BrowserTab, model: Model) {
   Sheet { number, path } = model.now
   (scene, ending) = model.hunted()
@@ -159,6 +169,7 @@ fn expect_shown(tab: BrowserTab, model: Model) {
   expect tab.texts(css(".shelf .label"))
     == model.shelf.map(kept => "{ending_of(kept.number, kept.path).title} Issue {kept.number}")
   expect_scenes_shown(tab, model)
+  expect_flops_shown(tab, model.now)
   expect_hunt_shown(tab, model)
 }
 
