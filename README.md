@@ -65,12 +65,21 @@ it has all sixteen panels, and what pressing a panel or dragging onto one does t
 panel the pointer or a key picks is only tested.
 
 **A panel's contents depend only on the panels before it.** It's proved that two paths which are the
-same up to a panel give it the same scene, with Pip in the same state, and that he comes to each
-panel just as he left the one before. The picture and the caption are made from those alone. That's
-not a proof, but subject.tests doesn't compile if a drawing reads any of the page's state, such as
-the rest of the path, and package.stet refuses one that uses chance, the clock or storage. The
-painter has the browser's whole API, so that it puts the right picture on the right canvas is only
-tested, by reading pixels.
+same up to a panel give it the same scene, with Pip in the same state and facing the same way, and
+that he comes to each panel just as he left the one before. The picture and the caption are made
+from those alone. That's not a proof, but subject.tests doesn't compile if a drawing reads any of
+the page's state, such as the rest of the path, and package.stet refuses one that uses chance, the
+clock or storage. The painter has the browser's whole API, so that it puts the right picture on the
+right canvas is only tested, by reading pixels.
+
+**Pip never walks into a panel backward.** It's proved that he's to face left just when the path
+has stepped left and hasn't stepped right since. Drawing him that way on the page, and never in a
+strip, is only tested.
+
+**Every word reads the right way round, and flopping changes nothing that happens.** This is only
+tested: each of the 87 scenes is flopped, and compared mark by mark with the original. The story,
+the endings, the counts and the hints are never told which way he faces. Anything that's to be read
+has to be drawn as `:lettering`, as `letters` does, or it's mirrored. Musical notes are mirrored.
 
 **Pip carries at most one of each thing.** If he finds a second coin and spends one, he has none.
 It's proved of every panel of every story.
@@ -129,7 +138,7 @@ Nothing checks that a drawing looks like what its caption says.
 
 | In site/src | |
 |-|-|
-| rules/ | Paths, the script, endings, the margin, and the scrapbook's clippings and clues, with their claims. It has no vars or views. The code calls a path a `Trail`, and a complete one a *tour*. |
+| rules/ | Paths, which way Pip faces, the script, endings, the margin, and the scrapbook's clippings and clues, with their claims. It has no vars or views. The code calls a path a `Trail`, and a complete one a *tour*. |
 | rules/golden/ | The script and the endings as they were published, for rules/published.tests. |
 | art/ | Drawings, as plain values. art/scenes has a file for each event. |
 | painter, picture, subject | Put a drawing on a canvas. |
