@@ -55,26 +55,29 @@ it, which the spec forbids, so he faces the way that he came.
 
 ## The rules that it keeps
 
-The proofs are about site/src/rules. None says what a view shows, so page tests read that back, and
-one of them plays the page beside a plain model.
+The proofs are about the answers that site/src/rules works out. Two gaps apply to all of them:
+
+- **What the page does with those answers is only tested.** That covers which panel a pointer or a
+  key picks, what's being hunted, and all that's drawn, worded, faded or marked. Page tests read it
+  back, pixels included, and one of them plays the page beside a plain model.
+- **Whether Pip meets a condition is only tested.** Each scene and ending has conditions, such as
+  "has the sausage" or "feels glum", and *fits* if he meets them. The proofs take that answer on
+  trust from `Cue.fits`.
 
 **A finished path visits every panel exactly once, through shared edges.** It's proved that no path
 can repeat a panel or take any other step, whether it's drawn, reversed, loaded or taken from a
-link. It's also proved that every legal step is accepted, that a path counts as finished just when
-it has all sixteen panels, and what pressing a panel or dragging onto one does to the path. Which
-panel the pointer or a key picks is only tested.
+link. It's also proved that every legal step is accepted, that a path is finished just when it has
+all sixteen panels, and that pressing an earlier panel or dragging back keeps the panels before it.
 
 **A panel's contents depend only on the panels before it.** It's proved that two paths which are the
 same up to a panel give it the same scene, with Pip in the same state and facing the same way, and
-that he comes to each panel just as he left the one before. The picture and the caption are made
-from those alone. That's not a proof, but subject.tests doesn't compile if a drawing reads any of
-the page's state, such as the rest of the path, and package.stet refuses one that uses chance, the
-clock or storage. The painter has the browser's whole API, so that it puts the right picture on the
-right canvas is only tested, by reading pixels.
+that he comes to each panel just as he left the one before. That the picture and the caption use
+nothing else isn't proved. But subject.tests and package.stet refuse a drawing that reads the page's
+state, such as the rest of the path, or uses chance, the clock or storage.
 
 **Pip never walks into a panel backward.** It's proved that he's to face left just when the path
-has stepped left and hasn't stepped right since. Drawing him that way on the page, and never in a
-strip, is only tested.
+has stepped left and hasn't stepped right since. That the page flops those panels, and that a strip
+flops none, is only tested.
 
 **Every word reads the right way round, and flopping changes nothing that happens.** This is only
 tested: each of the 87 scenes is flopped, and compared mark by mark with the original. The story,
@@ -86,34 +89,35 @@ It's proved of every panel of every story.
 
 **The first that fits wins.** It's proved that a panel plays the first of its event's scenes that
 fits Pip, that a finished story gets the first ending that fits him after its last panel, and that
-the margin's list is in that same order. Whether a cue fits is decided by `Cue.fits`, which those
-claims rely on, and which is only tested.
+the margin's list is in that same order.
 
 **Every advertised ending comes from a complete path that the program has already tried.** When an
 issue opens, the program plays all 552 complete paths. It's proved that this search misses none,
 that the margin's list has just the endings that they reach, and that an ending is out of reach just
-when no way of finishing your path gets there. Showing that list, and fading it, is only tested.
+when no way of finishing your path gets there.
 
-**Hints and warnings are right.** It's proved that there's a hint just when one complete path has all
-that's hunted, that a hinted step is legal and leaves that within reach, that you're told to go back
-only when you have to and no further than you have to, and that you're told you've arrived only with
-such a strip. So following Hint always ends in one. It's also proved that a dead end is found just
-when the path can't be finished, along with the last panel that can stay. Putting those into words,
-and marking the panel, is only tested.
+**Following Hint always ends in a strip that has all that's hunted.** It's proved that there's a
+hint just when the issue has such a strip, and that a hinted step is legal and keeps one within
+reach. It's also proved that you're told to go back only when you have to, and no further than you
+have to, and that you're told you've arrived only when you have.
 
-**A scene, alone or with an ending, is within reach just when a path that has been tried gets it.**
-It's proved that the ways still open are just the complete paths that begin with yours and have all
-that's hunted, that a scene is in an issue just when some complete path plays it, and that an issue
-which is offered is the lowest-numbered that has it. That every scene has an issue to offer, and
-that no way is counted twice, is only tested.
+**You're warned of a dead end just when the path can't be finished.** That's proved, and so is the
+panel that you're told to go back to: it's the last that can stay.
+
+**A hunt's open ways are just the complete paths that begin with yours and have all that's hunted.**
+That's proved. It's also proved that a scene is in an issue just when some complete path plays it,
+and that an issue which is offered for a scene is the lowest-numbered that has it. That every scene
+has an issue to offer, and that no way is counted twice, is only tested.
 
 **The scrapbook has exactly the scenes that play in the strips on the shelf.** That's proved, and
-so is that each is a panel of the oldest strip that has it. Reading the shelf from storage, the
-counts, the marks on new panels, and that a missing scene gives nothing away, are only tested.
+so is that each is a panel of the oldest strip that has it. Reading the shelf from storage, putting
+its strips in order of age, the counts, the marks on new panels, and that a missing scene gives
+nothing away, are only tested.
 
-**A scene's clue says exactly how Pip must arrive.** It's proved that a scene plays just when its
-own cue fits and none of those that its clue rules out does. The wording is only tested, by reading
-each clue back and trying it on every state of Pip that matters to its event.
+**A scene's clue says exactly how Pip must arrive.** The clue itself is only tested, both what it
+asks for and how it's worded: each is read back, and tried on every state of Pip that matters to its
+event. What's proved is the list that it's made from: a scene plays just when it fits Pip and none
+of its event's earlier scenes does.
 
 **A strip that's been kept or shared may be redrawn, but never retold.** This is only tested. A
 strip is saved as just its issue and its path, and is told afresh each time. So
