@@ -30,6 +30,17 @@ test "playing on from a friend's link doesn't cost another tab its trail" {
   expect mine.is_visible("Issue 1") and trail_shown(mine) == "40123"
 }
 
+test "a reload after Back keeps the trail that Back showed" {
+  tab = open_with_trail("")
+  click_along(tab, "37bfedc840")
+  tab.visit("/?strip=5-73210456a98cdefb")
+  tab.click("Draw a new path")
+  tab.back()
+  expect tab.is_visible("Issue 1") and trail_shown(tab) == "37bfedc840"
+  tab.reload()
+  expect tab.is_visible("Issue 1") and trail_shown(tab) == "37bfedc840"
+}
+
 fn draft_shown(tab: BrowserTab) -> (List<Text>, Text) {
   (tab.texts(css(".issues span")), trail_shown(tab))
 }
