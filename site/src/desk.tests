@@ -68,6 +68,40 @@ test "whatever is done in one tab, another reloads to its own trail, and a new o
   expect draft_shown(open_tab("/")) == latest
 }
 
+// The browser keeps a tab's earlier pages alive, each with its own draft, and they share its
+// storage.
+test "wherever a tab has been, a reload shows what it did, and a new tab gets the last drawn" {
+  set_time_limit(180s)
+  var rng = random.new(each(0..3))
+  tab = open_with_trail("4012")
+  for page in 1..=2 {
+    tab.visit("/?strip={10 * page}-73210456a98cdefb")
+    tab.click("Draw a new path")
+    click_along(tab, "a95"[..page])
+  }
+
+  var latest = draft_shown(tab), page = 2
+  for _ in 0..6 {
+    is_back = page == 2 or (page == 1 and rng.below(2) == 0)
+    if is_back { tab.back() } else { tab.forward() }
+    page += if is_back { -1 } else { 1 }
+    if rng.below(3) == 0 {
+      tab.click("Next issue")
+      latest = draft_shown(tab)
+    }
+
+    if rng.below(3) > 0 {
+      shown = draft_shown(tab)
+      tab.reload()
+      expect draft_shown(tab) == shown
+    }
+
+    newcomer = open_tab("/")
+    expect draft_shown(newcomer) == latest
+    newcomer.close()
+  }
+}
+
 // rules/published.tests pins every arrangement in native code. The page shuffles in JavaScript.
 test "the last issue has the arrangement that it was published with" {
   tab = open_blank_tab()
