@@ -23,9 +23,10 @@ it, which the spec forbids, so he faces the way that he came.
 
 - **Draw** by dragging or tapping from any panel to its neighbors. Drag back or press an earlier
   panel to go back. With a keyboard, Tab to the page, pick a start with the arrow keys and Enter,
-  and then draw with the arrows. Backspace steps back, and Ctrl+Z is Undo. Each tab keeps one
-  unfinished path through a reload, and a new tab starts from the one that was drawn on last.
-  Changing the issue or pressing "Draw a new path" clears it, and Undo brings it back.
+  and then draw with the arrows. Backspace steps back, and Ctrl+Z is Undo. A reload keeps the
+  issue and path that were showing, even after Back or Forward, and a new tab starts from the path
+  that was drawn on last. Changing the issue or pressing "Draw a new path" clears the path, and Undo
+  brings it back.
 - **Pip faces the way that the path is going.** On the page and in a phone's close-up, a panel is
   *flopped*, or drawn as its mirror image, if the last sideways step up to it went left. So the
   first panel never is. The caption stays put. Sounds and the $ on the loot move across, and still

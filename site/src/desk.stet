@@ -65,6 +65,14 @@ task save_draft {
   _ = Storage.set(:local, draft_key, @draft.code())
 }
 
+// Back and Forward wake a page as it was left, and the tab may have saved another's draft since.
+task reclaim_tab {
+  loop {
+    await Window.wait_for(["pageshow"])
+    _ = Storage.set(:tab, draft_key, @draft.code())
+  }
+}
+
 fn change_to(next: Draft) {
   @remark = none
   if next == @draft { return }
