@@ -1,6 +1,8 @@
 import random
 import test_tabs { BrowserTab, css, in_row, open_tab, wait }
-import ./helpers { click_along, open_with_shelf, open_with_trail, store_shelf, top_billing }
+import ./helpers {
+  click_along, open_with_shelf, open_with_trail, store_shelf, top_billing, trail_shown,
+}
 
 with test_tabs
 
@@ -127,4 +129,51 @@ test "the first save that has room loses nothing that any tab has kept, and undo
   tab.reload()
   expect tab.texts(css(".shelf small")).sorted() == ["Issue 1", "Issue 1", "Issue 4", "Issue 5"]
   expect shelved(tab) == shown
+}
+
+// How many characters Chromium keeps for a site, counting the keys.
+const site_quota = 5 * 1024 * 1024
+
+// Unlike `set_storage_full`, this leaves the tab able to keep its trail.
+fn fill_storage(tab: BrowserTab) {
+  tab.store(:local, "filler", "")
+  used = tab.stored_keys(:local).sum(key => key.size + (tab.stored(:local, key) else "").size)
+  tab.store(:local, "filler", "x".repeat(site_quota - used))
+}
+
+fn make_room(tab: BrowserTab) { tab.store(:local, "filler", none) }
+
+fn is_warned(tab: BrowserTab, title: Str) -> Bool {
+  tab.click("Read {title}")
+  standing = tab.texts(css(".standing"))
+  tab.press("escape")
+  standing == ["This browser can't keep your strips, so save this one as a picture."]
+}
+
+test "a strip that found no room waits through a reload, and is saved by one that has room" {
+  tab = open_with_trail(top_billing[..15])
+  fill_storage(tab)
+  click_along(tab, "5")
+  tab.reload()
+  expect shelved(tab) == ["Top Billing Issue 1"] and is_warned(tab, "Top Billing")
+  make_room(tab)
+  tab.reload()
+  expect shelved(tab) == ["Top Billing Issue 1"] and not is_warned(tab, "Top Billing")
+  expect stamped(tab) == ["Top Billing"] and tab.texts(css(".opener b")) == ["16 of 87"]
+  expect shelved(open_tab("/")) == ["Top Billing Issue 1"]
+}
+
+test "a strip that's removed stays removed, even while its page is showing" {
+  tab = open_with_trail(top_billing[..15])
+  if each(false, true) { fill_storage(tab) }
+  click_along(tab, "5")
+  wait(2s)
+  tab.click("Close")
+  tab.click("Remove Top Billing")
+  for _ in 0..2 {
+    tab.reload()
+    expect trail_shown(tab) == top_billing and shelved(tab) == []
+    expect tab.texts(css(".opener b")) == ["0 of 87"]
+    make_room(tab)
+  }
 }
