@@ -1,7 +1,7 @@
 import random
 import test_tabs { BrowserTab, css, in_row, open_tab, wait }
 import ./helpers {
-  click_along, open_with_shelf, open_with_trail, store_shelf, top_billing, trail_shown,
+  click_along, drag_along, open_with_shelf, open_with_trail, store_shelf, top_billing, trail_shown,
 }
 
 with test_tabs
@@ -134,7 +134,8 @@ test "the first save that has room loses nothing that any tab has kept, and undo
 // How many characters Chromium keeps for a site, counting the keys.
 const site_quota = 5 * 1024 * 1024
 
-// Unlike `set_storage_full`, this leaves the tab able to keep its trail.
+// Unlike `set_storage_full`, this leaves the tab able to keep its trail. It can't follow a save
+// that had room to spare, since Stet then adds a key of its own, which a test can't count.
 fn fill_storage(tab: BrowserTab) {
   tab.store(:local, "filler", "")
   used = tab.stored_keys(:local).sum(key => key.size + (tab.stored(:local, key) else "").size)
@@ -176,4 +177,80 @@ test "a strip that's removed stays removed, even while its page is showing" {
     expect tab.texts(css(".opener b")) == ["0 of 87"]
     make_room(tab)
   }
+}
+
+fn issues_shelved(tab: BrowserTab) -> List<Text> { tab.texts(css(".shelf small")) }
+
+// Finishes the next issue, removes a strip, or removes one and puts it back.
+fn change_shelf(tab: BrowserTab, edit shelf: List<Text>, edit rng: random.Rng) {
+  if rng.below(2) == 0 and rng.choice(shelf) is some(issue) {
+    tab.click(in_row(issue, css(".shelf button:not(.ribbon)")))
+    shelf.retain(other => other != issue)
+    if rng.below(3) == 0 {
+      tab.click("Put it back")
+      shelf.insert(0, issue)
+    } else {
+      tab.click("Dismiss")
+    }
+  } else {
+    tab.click("Next issue")
+    drag_along(tab, "403fc8a65")
+    tab.pointer_up()
+    wait(2s)
+    tab.press("escape")
+    issue = tab.texts(css(".issues span"))[0]
+    if not shelf.has(issue) { shelf.insert(0, issue) }
+  }
+
+  wait(1s)
+}
+
+test "with room or without, no reload or trip through the tab's history changes the shelf" {
+  set_time_limit(180s)
+  seed = each(0..4)
+  var rng = random.new(seed)
+  tab = open_with_shelf(["21-{top_billing}", "22-{top_billing}"])
+  var shelf: List<Text> = ["Issue 22", "Issue 21"]
+  for turn, has_room in [false, false, true] {
+    for _ in 0..2 {
+      fill_storage(tab)
+      change_shelf(tab, edit shelf, edit rng)
+    }
+
+    if has_room { make_room(tab) }
+    if (seed + turn) % 2 == 0 {
+      tab.visit("/?turn={turn}")
+      expect issues_shelved(tab) == shelf
+      change_shelf(tab, edit shelf, edit rng)
+      tab.back()
+      expect issues_shelved(tab) == shelf
+    }
+
+    tab.reload()
+    expect issues_shelved(tab) == shelf
+  }
+
+  expect issues_shelved(open_tab("/")) == shelf
+}
+
+test "a waiting strip doesn't come back once another tab has saved it and removed it" {
+  tab = open_with_trail(top_billing[..15])
+  fill_storage(tab)
+  click_along(tab, "5")
+  make_room(tab)
+  store_shelf(tab, ["1-{top_billing}"])
+  store_shelf(tab, [])
+  tab.reload()
+  expect shelved(tab) == []
+}
+
+test "a waiting strip that was removed doesn't take away the one that another tab keeps later" {
+  tab = open_with_trail(top_billing[..15])
+  fill_storage(tab)
+  click_along(tab, "5")
+  tab.click("Remove Top Billing")
+  make_room(tab)
+  store_shelf(tab, ["1-{top_billing}"])
+  tab.reload()
+  expect shelved(tab) == ["Top Billing Issue 1"]
 }
