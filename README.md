@@ -37,7 +37,9 @@ it, which the spec forbids, so he faces the way that he came.
 - **Keep** the strip. Every finished page goes on the shelf below, in this browser, where it can be
   read, saved as a picture or shared as a link. An ending has a tick while the shelf has a strip of
   it from that issue. A strip that a friend sends earns no tick. If the browser has no room, the
-  page says so, and saves the strip with the next change to the shelf that it has room for. A
+  strip waits on that tab's shelf with a warning, even through a reload. It's saved by the next
+  reload or change to the shelf that there's room for. A waiting strip may be lost if the tab is
+  closed, or if the browser won't keep even the path, since the two share the tab's own storage. A
   browser that's killed can lose the strips of its last minute, and two tabs that save in the same
   instant can lose one.
 - **Collect** the scenes. One is collected while the shelf has a strip, from any issue, in which it

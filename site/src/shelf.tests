@@ -190,7 +190,7 @@ fn change_shelf(tab: BrowserTab, edit shelf: List<Text>, edit rng: random.Rng) {
       tab.click("Put it back")
       shelf.insert(0, issue)
     } else {
-      tab.click("Dismiss")
+      tab.click(css(".toast [aria-label=Dismiss]"))
     }
   } else {
     tab.click("Next issue")
@@ -253,4 +253,20 @@ test "a waiting strip that was removed doesn't take away the one that another ta
   store_shelf(tab, ["1-{top_billing}"])
   tab.reload()
   expect shelved(tab) == ["Top Billing Issue 1"]
+}
+
+test "a strip waits beside what another tab saves meanwhile, and Back doesn't undo its removal" {
+  tab = open_with_trail(top_billing[..15])
+  fill_storage(tab)
+  click_along(tab, "5")
+  make_room(tab)
+  store_shelf(tab, ["5-73210456a98cdefb"])
+  expect shelved(tab).has("Top Billing Issue 1")
+  tab.visit("/?again")
+  expect shelved(tab) == ["Top Billing Issue 1", "Sick in Bed Issue 5"]
+  tab.click("Remove Top Billing")
+  tab.back()
+  expect shelved(tab) == ["Sick in Bed Issue 5"] and not is_warned(tab, "Sick in Bed")
+  tab.reload()
+  expect shelved(tab) == ["Sick in Bed Issue 5"]
 }
