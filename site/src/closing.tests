@@ -1,6 +1,9 @@
 // The second half of a double click or tap, when the first half has closed something.
 import test_tabs { BrowserTab, css, role, wait }
-import ./helpers { click_along, open_scrapbook, open_with_trail, square, top_billing, trail_shown }
+import ./helpers {
+  click_along, hunt_scene, open_scrapbook, open_with_shelf, open_with_trail, scrap, square,
+  store_shelf, strip_a, top_billing, trail_shown,
+}
 
 with test_tabs
 
@@ -56,4 +59,72 @@ test "a double click or tap on Draw a new path starts none" {
   wait(1s)
   tab.click("Undo")
   expect trail_shown(tab) == top_billing
+}
+
+type Cover = scrapbook | strip | strip_over_scrapbook | toast | scene_clue
+
+fn put_up(tab: BrowserTab, cover: Cover) {
+  match cover {
+    :scrapbook => open_scrapbook(tab)
+    :strip => tab.click("Read Top Billing")
+    :strip_over_scrapbook => {
+      open_scrapbook(tab)
+      tab.click(css("#scraps-rain .clipping"))
+    }
+    :toast => tab.click("Remove Top Billing")
+    :scene_clue => hunt_scene(tab, "rain", 3)
+  }
+
+  wait(1s)
+  if cover is :toast | :scene_clue { tab.scroll_by(css("html"), 0.0, -4000.0) }
+}
+
+// The controls that take a cover away. None stands for a press outside it.
+table ways_out(cover: Cover) -> List<Text?> {
+  :scrapbook                      => ["Close the scrapbook", css("{scrap("rain", 3)} .hunt"), none]
+  :strip or :strip_over_scrapbook => ["Close", "Draw a new path", none]
+  :toast                          => ["Put it back", "Dismiss"]
+  :scene_clue                     => ["Call off the scene"]
+}
+
+// A point just outside the top dialog: over the panels if they reach that far, or else beside it.
+fn outside(tab: BrowserTab) -> (F64, F64) {
+  dialog = tab.bounding_boxes(css("dialog")).last() else panic("a dialog is open")
+  board = tab.bounding_box(css(".board"))
+  if board.y < dialog.y - 4.0 { return (board.x + board.width / 3.0, dialog.y - 4.0) }
+  (dialog.x - 4.0, dialog.y + dialog.height / 2.0)
+}
+
+fn state_shown(tab: BrowserTab) -> (Text, Int, List<Text>) {
+  (tab.screen(), tab.count(role(:dialog)), tab.texts(css(":focus")))
+}
+
+test "however something is closed, the second half of a double press changes nothing" {
+  set_time_limit(180s)
+  (width, height, by_finger) =
+    each((1920, 1080, false), (1024, 768, false), (820, 1180, true), (844, 390, true))
+  tab = open_with_shelf([strip_a])
+  tab.resize(width, height)
+  var faults = List<Text>()
+  for cover in Cover.all {
+    for way in ways_out(cover) {
+      store_shelf(tab, [strip_a])
+      tab.store(:tab, "draft", "1-37bfedc840")
+      tab.reload()
+      put_up(tab, cover)
+      if way is some(control) { tab.hover(control) }
+      (x, y) = if way is some(control) { middle(tab, control) } else { outside(tab) }
+      covered = state_shown(tab)
+      press_at(tab, x, y, by_finger)
+      wait(200ms)
+      uncovered = state_shown(tab)
+      expect uncovered != covered
+
+      // A finger never comes down in quite the same place.
+      press_at(tab, x, if by_finger { y + 24.0 } else { y + 2.0 }, by_finger)
+      if state_shown(tab) != uncovered { faults.push("{cover.name}: {way else "outside"}") }
+    }
+  }
+
+  expect faults == []
 }
