@@ -53,6 +53,9 @@ it, which the spec forbids, so he faces the way that he came.
   they would with no scene hunted. If no complete path of the open issue plays a scene, the
   scrapbook offers the lowest-numbered issue that has it. A hunt is off while the open issue lacks
   its scene or ending, and a reload ends it.
+- **Close** a strip, the scrapbook or a message in any way, and the second half of a double click or
+  tap presses nothing behind it. That's a press within half a second, and within 16 pixels for a
+  mouse or 40 for a finger.
 - **Go round again.** Reverse reads the same path backward, and each of the 999 issues shuffles the
   same events. Not every issue has all 14 endings.
 
@@ -150,6 +153,7 @@ Nothing checks that a drawing looks like what its caption says.
 | art/ | Drawings, as plain values. art/scenes has a file for each event. |
 | painter, picture, subject | Put a drawing on a canvas. |
 | desk, album | The path that's being drawn, and the strips that are kept. |
+| double_press | Keeps the second half of a double click from what the first uncovered. |
 | app, board, sidebar, hunt, reader, scrapbook, shelf | The views. |
 
 The page uses Stet's look, icons, dialog, toasts, shortcuts and extra/undo. It leaves out

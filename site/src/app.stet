@@ -2,6 +2,7 @@ import widgets/shortcuts
 import widgets/toasts
 import ./board { Board }
 import ./desk
+import ./double_press { drop_stray_halves }
 import ./hunt { Clue, Endings }
 import ./picture { Picture }
 import ./reader { Reader }
@@ -17,7 +18,7 @@ fn use_shortcut(event: KeyEvent) {
 }
 
 view Page() {
-  <main class="light" on.keydown={use_shortcut(event)}>
+  <main class="light" on.mount={drop_stray_halves()} on.keydown={use_shortcut(event)}>
     <div class="desk">
       <div class="beside">
         <header>

@@ -31,24 +31,9 @@ fn spot_of(event: PointerEvent) -> Spot {
   Spot { x: F64(side) * event.x / event.width, y: F64(side) * event.y / event.height }
 }
 
-// A click that closed something which was covering the panels. Stet ignores the second half of a
-// double click on a control that has just appeared, but the panels hear the pointer before that.
-var uncovering: PointerEvent? = none
-
-const double_click_ms = 500.0
-const double_click_pixels = 16.0
-
-pub fn ignore_repeat_of(click: PointerEvent) { @uncovering = click }
-
-fn is_repeat(event: PointerEvent) -> Bool {
-  click = @uncovering else return false
-  distance = max((event.client_x - click.client_x).abs(), (event.client_y - click.client_y).abs())
-  event.time_stamp - click.time_stamp < double_click_ms and distance < double_click_pixels
-}
-
 fn put_down(event: PointerEvent) {
   is_second_finger = event.touch and @stroke is not none
-  if event.button != 0 or is_second_finger or is_repeat(event) { return }
+  if event.button != 0 or is_second_finger { return }
   spot = spot_of(event)
   cell = spot.cell() else return
   was_finished = desk.drawn.is_finished()

@@ -61,6 +61,22 @@ test "a double click or tap on Draw a new path starts none" {
   expect trail_shown(tab) == top_billing
 }
 
+test "a press counts at once on another panel, and in the same place after half a second" {
+  tab = open_with_trail("37bfedc840")
+  tab.resize(1920, 1080)
+  by_finger = each(false, true)
+  open_scrapbook(tab)
+  (x, y) = middle(tab, "Close the scrapbook")
+  press_at(tab, x, y, by_finger)
+  if by_finger { tab.tap(square(8)) } else { tab.click(square(8)) }
+  expect trail_shown(tab) == "37bfedc8"
+  open_scrapbook(tab)
+  press_at(tab, x, y, by_finger)
+  wait(600ms)
+  press_at(tab, x, y, by_finger)
+  expect trail_shown(tab) == "3"
+}
+
 type Cover = scrapbook | strip | strip_over_scrapbook | toast | scene_clue
 
 fn put_up(tab: BrowserTab, cover: Cover) {

@@ -2,7 +2,6 @@
 import icons { Icon }
 import widgets/dialog
 import ./album
-import ./board
 import ./desk
 import ./picture { Picture }
 import ./reader
@@ -37,15 +36,14 @@ fn turn_to(happening: Event) {
   Window.scroll_to("scraps-{happening.name}")
 }
 
-fn hunt(scene: Scene, click: PointerEvent) {
+fn hunt(scene: Scene) {
   desk.hunt_scene(scene)
-  board.ignore_repeat_of(click)
   close()
 }
 
-fn hunt_elsewhere(scene: Scene, click: PointerEvent) {
+fn hunt_elsewhere(scene: Scene) {
   desk.open_issue(debut_of(scene))
-  hunt(scene, click)
+  hunt(scene)
 }
 
 pub view ScrapbookButton() {
@@ -107,17 +105,13 @@ view Scrap(scene: Scene) {
     }
     <p class="arrival">{scene_clue(scene)}</p>
     if desk.margin.has_scene(scene) {
-      <button class="hunt" aria-label="{@hunting}: {scene.title()}" on.click={hunt(scene, event)}>
+      <button class="hunt" aria-label="{@hunting}: {scene.title()}" on.click={hunt(scene)}>
         <Icon name={icons.search}/>{@hunting}
       </button>
     } else {
       offer = "Hunt in issue {debut_of(scene)}"
       <p class="elsewhere">"Not in this issue"</p>
-      <button
-        class="hunt"
-        aria-label="{offer}: {scene.title()}"
-        on.click={hunt_elsewhere(scene, event)}
-      >
+      <button class="hunt" aria-label="{offer}: {scene.title()}" on.click={hunt_elsewhere(scene)}>
         {offer}
       </button>
     }
