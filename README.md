@@ -27,6 +27,10 @@ it, which the spec forbids, so he faces the way that he came.
   issue and path that were showing, even after Back or Forward, and a new tab starts from the path
   that was drawn on last. Changing the issue or pressing "Draw a new path" clears the path, and Undo
   brings it back.
+- **Pinch** the panels to zoom, which leaves the path, Undo and the shelf alone. So a finger presses
+  its panel only as it lifts or leaves it, and not at all if a second finger lands first, anywhere on
+  the page, or the touch is interrupted. A second finger that lands later ends the drag, and what
+  was drawn stays.
 - **Pip faces the way that the path is going.** On the page and in a phone's close-up, a panel is
   *flopped*, or drawn as its mirror image, if the last sideways step up to it went left. So the
   first panel never is. The caption stays put. Sounds and the $ on the loot move across, and still

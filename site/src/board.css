@@ -5,7 +5,7 @@
   grid-template: repeat(4, 1fr) / repeat(4, 1fr);
   aspect-ratio: 254 / 214;
   container-type: inline-size;
-  touch-action: none;
+  touch-action: pinch-zoom;
   user-select: none;
   -webkit-user-select: none;
 }

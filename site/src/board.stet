@@ -1,4 +1,5 @@
 // The sixteen panels, and drawing on them by pointer or by keyboard.
+import browser
 import icons { Icon }
 import ./desk
 import ./picture { Picture }
@@ -11,6 +12,11 @@ import ./rules/trail { Cell, Direction, all_cells, neighbor, side }
 data Stroke { pointer: Int, spot: Spot }
 
 var stroke: Stroke? = none
+
+// A finger that's still on the panel where it landed may be half of a pinch. So it presses that
+// panel only as it lifts or leaves.
+var resting: Stroke? = none
+var is_second_finger = false
 
 // The keyboard is at the end of the trail, or here while there's no trail.
 var last_focused: Cell = 0
@@ -31,25 +37,50 @@ fn spot_of(event: PointerEvent) -> Spot {
   Spot { x: F64(side) * event.x / event.width, y: F64(side) * event.y / event.height }
 }
 
+// Either finger of a pinch may land off the panels. This hears each one before they do.
+fn watch_fingers() {
+  window.on_pointerdown(press => {
+    @resting = none
+    @is_second_finger = not press.is_primary
+
+    // The browser zooms however late the second finger is, which moves the panels under the first.
+    if @is_second_finger { @stroke = none }
+  }, capture: true)
+}
+
 fn put_down(event: PointerEvent) {
-  is_second_finger = event.touch and @stroke is not none
-  if event.button != 0 or is_second_finger { return }
-  spot = spot_of(event)
-  cell = spot.cell() else return
+  if event.button != 0 { return }
+  start = Stroke { pointer: event.id, spot: spot_of(event) }
+  if not event.touch {
+    begin(start)
+  } else if not @is_second_finger and @stroke is none {
+    @resting = start
+  }
+}
+
+fn begin(start: Stroke) {
+  @resting = none
+  cell = start.spot.cell() else return
   was_finished = desk.drawn.is_finished()
   desk.press(cell)
 
   // As in `move`, a slip of the hand mustn't take back the ending that this press has just reached.
   has_just_finished = desk.drawn.is_finished() and not was_finished
-  if desk.remark != :refused and not has_just_finished {
-    @stroke = Stroke { pointer: event.id, spot }
-  }
+  if desk.remark != :refused and not has_just_finished { @stroke = start }
 }
 
 fn move(event: PointerEvent) {
+  spot = spot_of(event)
+  if @resting is some(finger) and finger.pointer == event.id {
+    if spot.cell() == finger.spot.cell() {
+      @resting = Stroke { ..finger, spot }
+    } else {
+      begin(finger)
+    }
+  }
+
   held = @stroke else return
   if held.pointer != event.id { return }
-  spot = spot_of(event)
   @stroke = Stroke { ..held, spot }
   for cell in cells_crossed(held.spot, spot) {
     was_finished = desk.drawn.is_finished()
@@ -64,6 +95,12 @@ fn move(event: PointerEvent) {
 }
 
 fn lift(event: PointerEvent) {
+  if @resting is some(finger) and finger.pointer == event.id { begin(finger) }
+  let_go(event)
+}
+
+fn let_go(event: PointerEvent) {
+  if @resting?.pointer == event.id { @resting = none }
   if @stroke?.pointer == event.id { @stroke = none }
 }
 
@@ -91,10 +128,11 @@ pub view Board() {
     class="board"
     role="group"
     aria-label="The comic page"
+    on.mount={watch_fingers()}
     on.pointerdown={put_down(event)}
     on.pointermove={move(event)}
     on.pointerup={lift(event)}
-    on.pointercancel={lift(event)}
+    on.pointercancel={let_go(event)}
     on.keydown={use_key(event)}
     on.focusin={@has_focus = true}
     on.focusout={@has_focus = false}

@@ -63,7 +63,7 @@ test "wherever two fingers land, however long apart and however they leave, noth
     if first == square(5) or rng.below(4) == 0 { wait(2s) }
     tab.finger_down(second, 30.0, 30.0, finger: 2)
     if rng.below(3) > 0 {
-      tab.finger_move(first, 45.0 + 90.0 * F64(rng.below(3) - 1), 40.0)
+      tab.finger_move(square(rng.below(16)), 45.0, 40.0)
       tab.finger_move(second, 30.0, 110.0, finger: 2)
     }
 
@@ -128,11 +128,24 @@ test "a second finger that lands later draws nothing, even once the first can't"
   expect trail_shown(tab) == trail
 }
 
-test "a drag goes on past a second finger that lands later" {
+test "what the first finger drew stays, wherever it goes once a second has landed" {
   tab = open_phone("")
   tab.finger_down(square(0), 45.0, 40.0)
   tab.finger_move(square(1), 45.0, 40.0)
-  tab.finger_down(square(0xc), 45.0, 40.0, finger: 2)
-  tab.finger_move(square(3), 45.0, 40.0)
-  expect trail_shown(tab) == "0123"
+  tab.finger_down(each(square(0xc), css(".close-up")), 45.0, 40.0, finger: 2)
+  tab.finger_move(square(each(0, 3)), 45.0, 40.0)
+  for finger in [2, 1] { tab.finger_up(finger: finger) }
+  expect trail_shown(tab) == "01"
+}
+
+test "a finger that's still down when the strip comes up doesn't keep the next from drawing" {
+  tab = open_phone(top_billing[..15])
+  tab.tap(square(5))
+  tab.finger_down(square(0), 45.0, 40.0)
+  wait(2s)
+  tab.finger_up()
+  tab.press("escape")
+  wait(1s)
+  tab.tap(square(4))
+  expect trail_shown(tab) == "4"
 }
