@@ -18,32 +18,45 @@ async function pictures(tab) {
   return all.map(picture => createHash("sha256").update(picture).digest("hex"))
 }
 
-async function expectAllBack(browser, tab) {
-  // The ink has to dry first.
-  let before = [], after = await pictures(tab)
-  while (`${before}` !== `${after}`) {
-    await sleep(1000)
-    ;[before, after] = [after, await pictures(tab)]
-  }
+async function driedPictures(tab) {
+  const earlier = await pictures(tab)
+  await sleep(1000)
+  return `${await pictures(tab)}` === `${earlier}` ? earlier : driedPictures(tab)
+}
 
+// `meanwhile` is done just as the graphics go, and has to end on the page that it began with.
+async function expectAllBack(browser, tab, where, meanwhile = () => {}) {
+  const before = await driedPictures(tab)
   await tab.ask(() => {
     window.restored = new Set()
     addEventListener("contextrestored", event => restored.add(event.target), { capture: true })
   })
   await browser.send("Browser.crashGpuProcess")
-  await tab.until(count => restored.size === count, before.length)
-  after = await pictures(tab)
-  const changed = before.filter((picture, at) => picture !== after[at]).length
-  assert.equal(changed, 0, `${changed} of ${before.length} pictures didn't come back as they were`)
+  await meanwhile()
+  await tab.until(() => restored.size > 0)
+  const deadline = Date.now() + 20_000
+  let changed
+  do {
+    const after = await pictures(tab)
+    changed = before.filter((picture, at) => picture !== after[at]).length
+  } while (changed > 0 && Date.now() < deadline)
+  assert.equal(changed, 0, `${where}, ${changed} of ${before.length} pictures didn't come back`)
 }
 
 await inChromium(onGpu, async browser => {
   const tab = await browser.openTab({ width: 1366, height: 768 })
   await tab.draw("401237bfedc89a65")
   await tab.until(() => document.querySelector(".reader") !== null)
+  await expectAllBack(browser, tab, "with a finished page's strip open")
+
   await tab.click(".reader .primary")
   await sleep(1000)
   await tab.draw("37bfedc840")
   assert.equal(await tab.trail(), "37bfedc840")
-  await expectAllBack(browser, tab)
+  await expectAllBack(browser, tab, "with nothing open")
+  await expectAllBack(browser, tab, "while panels are being inked", () => tab.draw("840"))
+
+  await tab.click(".opener")
+  await tab.until(() => document.querySelectorAll(".scrapbook canvas").length === 16)
+  await expectAllBack(browser, tab, "with the scrapbook open")
 })
