@@ -1,4 +1,4 @@
-// A canvas that shows one subject, and redraws when that changes.
+// A canvas that shows one subject, and redraws when that changes or the canvas is wiped.
 import browser
 import math
 import ./art/art { Art, panel_height, panel_width }
@@ -12,10 +12,21 @@ pub view Picture(subject: Subject, sharpness: F64 = 2.0) {
   var pen: CanvasRenderingContext2D? = none
   var is_blank = true
 
+  // When the browser's graphics restart, it hands the canvas back empty.
+  var times_wiped = 0
+
   fn pixels(units: Int) -> Int { (F64(units) * sharpness).to_int_clamped(1, Int.max_value()) }
 
+  fn take_up(canvas: HTMLCanvasElement) {
+    @pen = canvas.get_context("2d")
+    canvas.on_contextrestored(_ => {
+      @is_blank = true
+      @times_wiped += 1
+    })
+  }
+
   task redraw {
-    restart on subject, @pen is none
+    restart on subject, @pen is none, @times_wiped
 
     if @pen is some(pen) {
       pen.set_transform(sharpness, 0, 0, sharpness, 0, 0)
@@ -28,7 +39,7 @@ pub view Picture(subject: Subject, sharpness: F64 = 2.0) {
     width={pixels(subject.size().0)}
     height={pixels(subject.size().1)}
     aria-hidden="true"
-    on.mount={@pen = element.get_context("2d")}
+    on.mount={take_up(element)}
   ></canvas>
 }
 
