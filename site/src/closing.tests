@@ -144,3 +144,16 @@ test "however something is closed, the second half of a double press changes not
 
   expect faults == []
 }
+
+test "a double click that dismisses the notice of a failed save leaves the trail" {
+  tab = open_with_trail(top_billing[..15])
+  tab.resize(1366, 500)
+  tab.set_storage_full(true)
+  click_along(tab, "5")
+  wait(2s)
+  tab.press("escape")
+  tab.scroll_by(css("html"), 0.0, -4000.0)
+  expect tab.bounding_box("Dismiss").overlaps(tab.bounding_box(css(".board")))
+  tab.double_click("Dismiss")
+  expect not tab.is_visible("Dismiss") and trail_shown(tab) == top_billing
+}
