@@ -12,13 +12,6 @@ It's written in Stet, whose pages are experimental. It has only been tried in Ch
     stet test --thorough --scripts      # needs Node 22.15 or later, and Chromium
     stet release                        # writes the site to site/dist
 
-## A question for the owner
-
-**Should Pip face the arrow that leaves a panel, and not the one that brought him?** They differ
-only where the path sets off or turns. In 37bfed he still faces right in the bottom corner, with
-his back to the arrow that leaves it. Turning him there would make a panel depend on the one after
-it, which the spec forbids, so he faces the way that he came.
-
 ## How to play
 
 - **Draw** by dragging or tapping from any panel to its neighbors. Drag back or press an earlier
@@ -28,8 +21,8 @@ it, which the spec forbids, so he faces the way that he came.
   that was drawn on last. Changing the issue or pressing "Draw a new path" clears the path, and Undo
   brings it back.
 - **Pinch** the panels to zoom, which leaves the path, Undo and the shelf alone. So a finger presses
-  its panel only as it lifts or leaves it, and not at all if a second finger lands first, anywhere on
-  the page, or the touch is interrupted. A second finger that lands later ends the drag, and what
+  its panel only as it lifts or leaves it, and not at all if a second finger lands first, anywhere
+  on the page, or the touch is interrupted. A second finger that lands later ends the drag, and what
   was drawn stays.
 - **Pip faces the way that the path is going.** On the page and in a phone's close-up, a panel is
   *flopped*, or drawn as its mirror image, if the last sideways step up to it went left. So the
@@ -135,6 +128,16 @@ rules/published.tests pins the arrangement of all 999 issues, every row of the s
 endings with its words, and some 12,000 whole stories. Every possible path is tested to read back
 from its code. The drawings aren't pinned.
 
+**A reload keeps the path that was showing and the strips that were on the shelf,** within the
+limits under "Keep". This is only tested, along random trips through a tab's history, and with
+storage full.
+
+**Closing something or zooming never draws, cuts or finishes a path.** This is only tested, with a
+double press on each way of closing, and with pinches from every panel. The fingers are simulated.
+
+**Every picture comes back as it was when the browser's graphics restart.** This is only tested, by
+a script that restarts Chromium's and compares every canvas.
+
 These are only tested, too:
 
 - The script tells the intended stories, every scene can be seen, and every caption fits.
@@ -160,7 +163,10 @@ Nothing checks that a drawing looks like what its caption says.
 | double_press | Keeps the second half of a double click from what the first uncovered. |
 | app, board, sidebar, hunt, reader, scrapbook, shelf | The views. |
 
+The scripts in test/ drive the built page in Chromium, for what a page test can't do or see.
+
 The page uses Stet's look, icons, dialog, toasts, shortcuts and extra/undo. It leaves out
 widgets/tooltips for the clues, which have to stay in view while you draw, and to work by touch. The
 scrapbook leaves out widgets/tabs, which would show one event at a time and not all sixteen, and
-extra/data_table, since its rows are pictures in a fixed order, with nothing to sort or filter.
+extra/data_table, since its rows are pictures in a fixed order, with nothing to sort or filter. The
+panels leave out extra/zoomable, since a drag on them has to draw, and a pinch zooms the whole page.
