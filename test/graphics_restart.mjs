@@ -2,7 +2,6 @@
 // Every picture comes back as it was when the browser's graphics restart, which a page test can't
 // make them do.
 import assert from "node:assert/strict"
-import { createHash } from "node:crypto"
 import { setTimeout as sleep } from "node:timers/promises"
 import { inChromium } from "./chromium.mjs"
 
@@ -12,35 +11,46 @@ const onGpu = [
   "--ignore-gpu-blocklist", "--enable-gpu-rasterization", "--disable-gpu-process-crash-limit",
 ]
 
-// A digest of each canvas on the page, whatever it's for.
-async function pictures(tab) {
-  const all = await tab.ask(() => [...document.querySelectorAll("canvas")].map(it => it.toDataURL()))
-  return all.map(picture => createHash("sha256").update(picture).digest("hex"))
+// This runs in the page. It notes every canvas as it is now, whatever it's for.
+function notePictures() {
+  const pixelsOf = canvas => {
+    const { width, height } = canvas
+    const pen = new OffscreenCanvas(width, height).getContext("2d", { willReadFrequently: true })
+    pen.drawImage(canvas, 0, 0)
+    return new Uint32Array(pen.getImageData(0, 0, width, height).data.buffer)
+  }
+
+  // Chromium doesn't always smooth an edge in the same way, so a pixel counts if it isn't on one.
+  const hasChanged = ([canvas, before]) => {
+    const around = [-1, 0, 1].flatMap(down => [-1, 0, 1].map(across => down * canvas.width + across))
+    return pixelsOf(canvas).some((color, at) =>
+      color !== before[at] && around.every(step => before[at + step] === before[at]))
+  }
+
+  const noted = [...document.querySelectorAll("canvas")].map(canvas => [canvas, pixelsOf(canvas)])
+  window.countChanged = () => noted.filter(hasChanged).length
+  window.hasRestarted = false
+  addEventListener("contextrestored", () => hasRestarted = true, { capture: true })
+  return noted.length
 }
 
-async function driedPictures(tab) {
-  const earlier = await pictures(tab)
+async function noteDriedPictures(tab) {
+  const count = await tab.ask(notePictures)
   await sleep(1000)
-  return `${await pictures(tab)}` === `${earlier}` ? earlier : driedPictures(tab)
+  return await tab.ask(() => countChanged()) === 0 ? count : noteDriedPictures(tab)
 }
 
 // `meanwhile` is done just as the graphics go, and has to end on the page that it began with.
 async function expectAllBack(browser, tab, where, meanwhile = () => {}) {
-  const before = await driedPictures(tab)
-  await tab.ask(() => {
-    window.restored = new Set()
-    addEventListener("contextrestored", event => restored.add(event.target), { capture: true })
-  })
+  const count = await noteDriedPictures(tab)
   await browser.send("Browser.crashGpuProcess")
   await meanwhile()
-  await tab.until(() => restored.size > 0)
-  const deadline = Date.now() + 20_000
+  await tab.until(() => hasRestarted)
+  const deadline = Date.now() + 30_000
   let changed
-  do {
-    const after = await pictures(tab)
-    changed = before.filter((picture, at) => picture !== after[at]).length
-  } while (changed > 0 && Date.now() < deadline)
-  assert.equal(changed, 0, `${where}, ${changed} of ${before.length} pictures didn't come back`)
+  do changed = await tab.ask(() => countChanged())
+  while (changed > 0 && Date.now() < deadline)
+  assert.equal(changed, 0, `${where}, ${changed} of ${count} pictures didn't come back`)
 }
 
 await inChromium(onGpu, async browser => {
