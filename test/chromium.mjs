@@ -55,7 +55,10 @@ export async function inChromium(flags, play) {
   const exit = new Promise(done => browser.on("exit", done))
   const send = connect(browser)
   try {
-    await play({ send, openTab: device => openTab(send, server.address().port, device) })
+    await Promise.race([
+      play({ send, openTab: device => openTab(send, server.address().port, device) }),
+      exit.then(() => { throw new Error("Chromium crashed, or ran out of time") }),
+    ])
   } finally {
     send("Browser.close").catch(() => {})
     await exit
