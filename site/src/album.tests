@@ -1,5 +1,6 @@
 import test_tabs { BrowserTab, css, wait }
-import ./helpers { click_along, open_with_shelf, square, store_shelf, strip_a, strip_b, strip_c }
+import ./helpers { click_along, open_with_shelf, square, store_shelf }
+import ./rules/samples { one_short, strip_a, strip_b, strip_c }
 
 with test_tabs
 
@@ -21,7 +22,7 @@ fn finish(tab: BrowserTab, last: Str) -> List<Text> {
 }
 
 test "with an empty shelf every panel is new, until the strip is finished and adds them all" {
-  tab = open_with_shelf([], draft: strip_a[..17])
+  tab = open_with_shelf([], draft: one_short(strip_a))
   expect marked_new(tab) == List.filled_by(15, at => at + 1)
   expect tab.attribute(square(4), "aria-description") == "A new scene"
   expect finish(tab, "5") == ["It added 16 scenes to your scrapbook."]
@@ -32,7 +33,7 @@ test "with an empty shelf every panel is new, until the strip is finished and ad
 }
 
 test "a scene that a kept strip has isn't marked, or added again" {
-  tab = open_with_shelf([strip_a], draft: strip_b[..17])
+  tab = open_with_shelf([strip_a], draft: one_short(strip_b))
   expect marked_new(tab) == [1, 2, 3, 4, 5, 7, 8, 9, 11, 13, 14, 15]
   expect finish(tab, "9") == ["It added 13 scenes to your scrapbook."]
 }
@@ -51,7 +52,7 @@ test "the marks follow what another tab keeps" {
 }
 
 test "a strip's news isn't told of another, and waits until it's read" {
-  tab = open_with_shelf([strip_c], draft: strip_a[..17])
+  tab = open_with_shelf([strip_c], draft: one_short(strip_a))
   click_along(tab, "5")
   tab.click("Read Sick in Bed")
   expect tab.count(css(".added")) == 0
@@ -71,7 +72,7 @@ test "a mark covers no part of any picture" {
 }
 
 test "a phone's close-up says whether its scene is new" {
-  tab = open_with_shelf([strip_a], draft: strip_b[..7])
+  tab = open_with_shelf([strip_a], draft: "1-01548")
   tab.resize(390, 844)
   expect tab.is_visible("New scene")
   click_along(tab, "c")

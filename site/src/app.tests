@@ -1,10 +1,11 @@
 import test_tabs { BrowserTab, css, open_tab }
-import ./helpers { hunt_scene, open_with_shelf, open_with_trail, strip_a, top_billing }
+import ./helpers { hunt_scene, open_with_shelf, open_with_trail }
+import ./rules/samples { one_short, strip_a, top_billing }
 
 with test_tabs
 
 test "the page fits across a phone, a tablet and a laptop" {
-  tab = open_with_trail(top_billing[..15])
+  tab = open_with_trail(one_short(top_billing))
   tab.click(css("#cell-5"))
   tab.click("Undo")
   for (width, height) in [(340, 700), (390, 800), (820, 1100), (1024, 700), (1440, 750)] {
@@ -113,5 +114,5 @@ test "on a phone, the clue is in sight when its ending is picked, far below the 
 
 test "nothing that someone does at random breaks the page" {
   set_time_limit(180s)
-  open_with_trail(top_billing[..each(0, 15)]).run_random_steps(40)
+  open_with_trail(each("", one_short(top_billing))).run_random_steps(40)
 }

@@ -2,8 +2,9 @@
 import test_tabs { BrowserTab, css, role, wait }
 import ./helpers {
   click_along, hunt_scene, open_scrapbook, open_with_shelf, open_with_trail, scrap, square,
-  store_shelf, strip_a, top_billing, trail_shown,
+  store_shelf, trail_shown,
 }
+import ./rules/samples { one_short, strip_a, top_billing }
 
 with test_tabs
 
@@ -19,7 +20,7 @@ test "a double click on the scrapbook's cross leaves the trail, and a later clic
 }
 
 test "a double click on a strip's cross leaves the trail" {
-  tab = open_with_trail(top_billing[..15])
+  tab = open_with_trail(one_short(top_billing))
   tab.resize(1920, 1080)
   click_along(tab, "5")
   wait(2s)
@@ -49,7 +50,7 @@ fn middle(tab: BrowserTab, target: Str) -> (F64, F64) {
 test "a double click or tap on Draw a new path starts none" {
   set_time_limit(120s)
   (width, height, by_finger) = each((1920, 1080, false), (1366, 768, false), (390, 844, true))
-  tab = open_with_trail(top_billing[..15])
+  tab = open_with_trail(one_short(top_billing))
   tab.resize(width, height)
   click_along(tab, "5")
   wait(2s)
@@ -146,7 +147,7 @@ test "however something is closed, the second half of a double press changes not
 }
 
 test "a double click that dismisses the notice of a failed save leaves the trail" {
-  tab = open_with_trail(top_billing[..15])
+  tab = open_with_trail(one_short(top_billing))
   tab.resize(1366, 500)
   tab.set_storage_full(true)
   click_along(tab, "5")

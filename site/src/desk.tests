@@ -1,6 +1,7 @@
 import random
 import test_tabs { BrowserTab, css, open_blank_tab, open_tab }
 import ./helpers { click_along, open_with_trail, square, trail_shown }
+import ./rules/samples { strip_c }
 
 with test_tabs
 
@@ -25,7 +26,7 @@ test "a reload comes back to the same issue and trail" {
 test "playing on from a friend's link doesn't cost another tab its trail" {
   mine = open_tab("/")
   click_along(mine, "40123")
-  open_tab("/?strip=5-73210456a98cdefb").click("Draw a new path")
+  open_tab("/?strip={strip_c}").click("Draw a new path")
   mine.reload()
   expect mine.is_visible("Issue 1") and trail_shown(mine) == "40123"
 }
@@ -33,7 +34,7 @@ test "playing on from a friend's link doesn't cost another tab its trail" {
 test "a reload after Back keeps the trail that Back showed" {
   tab = open_with_trail("")
   click_along(tab, "37bfedc840")
-  tab.visit("/?strip=5-73210456a98cdefb")
+  tab.visit("/?strip={strip_c}")
   tab.click("Draw a new path")
   tab.back()
   expect tab.is_visible("Issue 1") and trail_shown(tab) == "37bfedc840"

@@ -3,9 +3,10 @@ import test_tabs { BrowserTab, TestColor, css, wait }
 import ./art/art { Color }
 import ./helpers {
   click_along, colors_at, drag_along, facing_shown, has_color, open_scrapbook, open_with_trail,
-  scrap, square, top_billing, trail_shown,
+  scrap, square, trail_shown,
 }
 import ./rules/issue { Issue }
+import ./rules/samples { full_house, one_short, top_billing }
 
 with test_tabs
 
@@ -28,7 +29,7 @@ fn row_of(tab: BrowserTab, holder: Str, from: Int, to: Int, y: Int, step: Int) -
 }
 
 test "the panels that the path comes to from the right are flopped, and it ends as it did" {
-  tab = open_with_trail(top_billing[..15])
+  tab = open_with_trail(one_short(top_billing))
   click_along(tab, "5")
   expect facings_shown(tab) == ">>>>>>>><<<<>>><"
   expect tab.texts(css(".prompt")) == ["The end: Top Billing"]
@@ -75,8 +76,6 @@ test "Reverse flops the panels, Undo puts them back, and a reload keeps them" {
   tab.reload()
   expect trail_shown(tab) == "3210" and facings_shown(tab) == "><<<"
 }
-
-const full_house = "37bfedc840126a95"
 
 // Pip's coat is teal, and the thief's is white between its stripes.
 fn has_pip_at(tab: BrowserTab, holder: Str, x: Int) -> Bool {
@@ -132,7 +131,7 @@ test "a phone's close-up is the same way round as its panel" {
 
 test "nothing is flopped in the strip, on the shelf or in the scrapbook" {
   set_time_limit(120s)
-  tab = open_with_trail(full_house[..15])
+  tab = open_with_trail(one_short(full_house))
   click_along(tab, "5")
   wait(2s)
   expect facings_shown(tab) == ">>>><<<<<<>>>><<"

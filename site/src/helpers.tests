@@ -11,14 +11,6 @@ import ./art/art { Color }
 import ./rules/facing { Facing }
 import ./rules/script { Event }
 
-// rules/issue.tests works this story out by hand. It ends in Top Billing.
-pub const top_billing = "401237bfedc89a65"
-
-// Three strips that have 42 scenes between them.
-pub const strip_a = "1-401237bfedc89a65"
-pub const strip_b = "1-01548cdefb7326a9"
-pub const strip_c = "5-73210456a98cdefb"
-
 // Opens the first issue with a trail already drawn. It has few frames, since each one is slow.
 pub fn open_with_trail(code: Str) -> BrowserTab {
   tab = open_blank_tab()

@@ -1,8 +1,8 @@
 import test_tabs { BrowserTab, css, open_tab, role }
 import ./helpers {
-  click_along, hunt_scene, open_scrapbook, open_with_shelf, open_with_trail, square, strip_a,
-  top_billing, trail_shown,
+  click_along, hunt_scene, open_scrapbook, open_with_shelf, open_with_trail, square, trail_shown,
 }
+import ./rules/samples { one_short, strip_a, top_billing }
 
 with test_tabs
 
@@ -25,7 +25,7 @@ fn follow_hints(tab: BrowserTab) {
 test "endings fade as the path rules them out, until only its own is left" {
   tab = open_tab("/")
   expect open_endings(tab).size == 14
-  click_along(tab, "401237bfedc89a6")
+  click_along(tab, one_short(top_billing))
   expect open_endings(tab) == ["Top Billing"]
   expect tab.count(css(".advert")) == 14
 }

@@ -1,7 +1,8 @@
 // Two fingers on the panels of a phone.
 import random
 import test_tabs { BrowserTab, css, role, wait }
-import ./helpers { open_with_trail, square, top_billing, trail_shown }
+import ./helpers { open_with_trail, square, trail_shown }
+import ./rules/samples { one_short, top_billing, two_short }
 
 with test_tabs
 
@@ -31,10 +32,10 @@ test "a pinch leaves the trail and Undo as they were" {
 }
 
 test "a pinch from the last panel doesn't finish the page, and a tap does" {
-  tab = open_phone(top_billing[..15])
+  tab = open_phone(one_short(top_billing))
   pinch(tab, 5, 6)
   wait(2s)
-  expect trail_shown(tab) == top_billing[..15] and tab.count(role(:dialog)) == 0
+  expect trail_shown(tab) == one_short(top_billing) and tab.count(role(:dialog)) == 0
   expect tab.count(css(".shelf .label")) == 0
   tab.tap(square(5))
   expect trail_shown(tab) == top_billing and tab.texts(css(".shelf b")) == ["Top Billing"]
@@ -52,7 +53,7 @@ fn landing_places() -> List<Text> {
 test "wherever two fingers land, however long apart and however they leave, nothing changes" {
   set_time_limit(180s)
   var rng = random.new(1)
-  tab = open_phone(top_billing[..15])
+  tab = open_phone(one_short(top_billing))
   before = state_shown(tab)
   places = landing_places()
   for at, first in places {
@@ -108,7 +109,7 @@ test "one finger draws just what a mouse does" {
   set_time_limit(180s)
   strokes: List<(Text, List<Int>)> = [
     ("", [0, 3, 0xf, 0xb]), ("0123", [1]), ("0123", [1, 5, 4]), ("0123", [5, 6, 7]),
-    ("0123", [3, 2]), (top_billing[..15], [5, 6]), (top_billing[..14], [0xa, 6, 5, 6]),
+    ("0123", [3, 2]), (one_short(top_billing), [5, 6]), (two_short(top_billing), [0xa, 6, 5, 6]),
   ]
   for (start, cells) in strokes {
     expect trails_drawn(start, cells, true) == trails_drawn(start, cells, false)
@@ -116,7 +117,7 @@ test "one finger draws just what a mouse does" {
 }
 
 test "a second finger that lands later draws nothing, even once the first can't" {
-  (start, first, trail) = each(("0123", 3, "01237"), (top_billing[..14], 6, top_billing))
+  (start, first, trail) = each(("0123", 3, "01237"), (two_short(top_billing), 6, top_billing))
   tab = open_phone(start)
   tab.finger_down(square(first), 45.0, 40.0)
   tab.finger_move(square(if first == 3 { 7 } else { 5 }), 45.0, 40.0)
@@ -139,7 +140,7 @@ test "what the first finger drew stays, wherever it goes once a second has lande
 }
 
 test "a finger that's still down when the strip comes up doesn't keep the next from drawing" {
-  tab = open_phone(top_billing[..15])
+  tab = open_phone(one_short(top_billing))
   tab.tap(square(5))
   tab.finger_down(square(0), 45.0, 40.0)
   wait(2s)

@@ -1,10 +1,11 @@
 import test_tabs { BrowserTab, TestColor, css, open_tab, role, wait }
-import ./helpers { click_along, drag_along, colors_at, open_with_trail, top_billing, trail_shown }
+import ./helpers { click_along, colors_at, drag_along, open_with_trail, store_shelf, trail_shown }
+import ./rules/samples { one_short, strip_c, top_billing, two_short }
 
 with test_tabs
 
 test "the last panel brings up the strip, in the order that it was read" {
-  tab = open_with_trail(top_billing[..15])
+  tab = open_with_trail(one_short(top_billing))
   click_along(tab, "5")
   wait(2s)
   expect tab.texts(css("dialog h2")) == ["Top Billing"]
@@ -21,24 +22,24 @@ test "the last panel brings up the strip, in the order that it was read" {
 }
 
 test "a drag stops at the last panel" {
-  tab = open_with_trail(top_billing[..14])
+  tab = open_with_trail(two_short(top_billing))
   drag_along(tab, "a656")
   expect trail_shown(tab) == top_billing
 }
 
 test "a press on the last panel doesn't start a drag that could take the ending back" {
-  tab = open_with_trail(top_billing[..15])
+  tab = open_with_trail(one_short(top_billing))
   drag_along(tab, "56")
   expect trail_shown(tab) == top_billing
 
   // A drag that starts on a page that's already finished is meant.
   tab.pointer_up()
   drag_along(tab, "56")
-  expect trail_shown(tab) == top_billing[..15]
+  expect trail_shown(tab) == one_short(top_billing)
 }
 
 test "the strip doesn't come up if the last step is taken back at once" {
-  tab = open_with_trail(top_billing[..15])
+  tab = open_with_trail(one_short(top_billing))
   click_along(tab, "5")
   tab.click("Undo")
   wait(2s)
@@ -46,7 +47,7 @@ test "the strip doesn't come up if the last step is taken back at once" {
 }
 
 test "a strip that's been read and closed at once doesn't come up again" {
-  tab = open_with_trail(top_billing[..15])
+  tab = open_with_trail(one_short(top_billing))
   click_along(tab, "5")
   tab.click("Read the strip")
   tab.click("Close")
@@ -56,8 +57,8 @@ test "a strip that's been read and closed at once doesn't come up again" {
 
 test "once someone has opened any strip, the reader stays as they leave it" {
   set_time_limit(120s)
-  tab = open_with_trail(top_billing[..15])
-  tab.store(:local, "strips", `{"codes": ["5-73210456a98cdefb"]}`)
+  tab = open_with_trail(one_short(top_billing))
+  store_shelf(tab, [strip_c])
   click_along(tab, "5")
   tab.click(each("Read the strip", "Read Top Billing", "Read Sick in Bed"))
   if each(false, true) { tab.press("escape") }
@@ -127,7 +128,7 @@ test "each picture of the ending has Pip as the last panel left him, with his re
 }
 
 test "a phone's close-up is of the latest panel" {
-  tab = open_with_trail(top_billing[..4])
+  tab = open_with_trail("4012")
   tab.resize(390, 800)
   click_along(tab, "3")
   wait(2s)

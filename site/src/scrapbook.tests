@@ -1,8 +1,8 @@
 import test_tabs { BrowserTab, TestColor, css, open_blank_tab, open_tab, role, wait }
 import ./helpers {
-  click_along, colors_at, open_scrapbook, open_with_shelf, scrap, store_shelf, strip_a, strip_b,
-  strip_c, trail_shown,
+  click_along, colors_at, open_scrapbook, open_with_shelf, scrap, store_shelf, trail_shown,
 }
+import ./rules/samples { one_short, strip_a, strip_b, strip_c, top_billing }
 
 with test_tabs
 
@@ -10,13 +10,13 @@ fn count_shown(tab: BrowserTab) -> Text { tab.texts(css(".opener b")).join("") }
 
 test "only a finished strip that's kept raises the count" {
   set_time_limit(120s)
-  tab = open_with_shelf([], draft: strip_a[..17])
+  tab = open_with_shelf([], draft: one_short(strip_a))
   expect count_shown(tab) == "0 of 87"
   click_along(tab, "5")
   expect count_shown(tab) == "16 of 87"
   store_shelf(tab, [strip_a, strip_b])
   expect count_shown(tab) == "29 of 87"
-  tab.store(:tab, "draft", strip_c[..17])
+  tab.store(:tab, "draft", one_short(strip_c))
   tab.visit("/?strip={strip_c}")
   expect tab.texts(css("dialog h2")) == ["Sick in Bed"]
   tab.click("Close")
@@ -92,7 +92,7 @@ test "drawing a new path from a scene's strip closes the scrapbook too" {
 }
 
 test "a strip that has just been finished doesn't come up over the scrapbook" {
-  tab = open_with_shelf([], draft: strip_a[..17])
+  tab = open_with_shelf([], draft: one_short(strip_a))
   click_along(tab, "5")
   open_scrapbook(tab)
   wait(2s)
@@ -178,13 +178,13 @@ test "on a phone, a finger opens it, turns to the last event and hunts a scene" 
 }
 
 test "a double click on a scene's button doesn't reach the panel that's behind it" {
-  tab = open_with_shelf([], draft: "1-401237bfedc89a6")
+  tab = open_with_shelf([], draft: one_short(strip_a))
   tab.resize(1366, 768)
   open_scrapbook(tab)
   button = "Hunt it: Rain, scene 3"
   expect tab.bounding_box(button).overlaps(tab.bounding_box(css(".board")))
   tab.double_click(button)
-  expect tab.count(role(:dialog)) == 0 and trail_shown(tab) == "401237bfedc89a6"
+  expect tab.count(role(:dialog)) == 0 and trail_shown(tab) == one_short(top_billing)
 
   // A later press in the same place is meant.
   wait(1s)

@@ -2,11 +2,12 @@ import ../rules/draft { Draft }
 import ../rules/hero { Hero }
 import ../rules/issue { Issue }
 import ../rules/margin { Goal, Margin }
+import ../rules/samples { full_house, strip_a, strip_of }
 import ../rules/script { Scene }
 import ../rules/trail { Trail }
 
 test "a sheet has the title, the panels along the rows in reading order, and then the ending" {
-  strip = Strip.from_code("1-401237bfedc89a65") else panic("that's a finished trail")
+  strip = strip_of(strip_a)
   :layers(parts) = sheet(strip, 6) else panic("a sheet is a group")
   panels = strip.panels()
   expect parts.size == 19 and panels[5].scene == Scene.slipped
@@ -24,7 +25,7 @@ test "a sheet has the title, the panels along the rows in reading order, and the
 
 // A saved picture is this sheet.
 test "a sheet flops nothing, even where its trail goes left" {
-  strip = Strip.from_code("1-37bfedc840126a95") else panic("that's a finished trail")
+  strip = strip_of("1-{full_house}")
   :layers(parts) = sheet(strip, 6) else panic("a sheet is a group")
   robbery = strip.panels()[4]
   expect robbery.scene == Scene.coin_stolen

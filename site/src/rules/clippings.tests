@@ -1,8 +1,4 @@
-fn strip_of(code: Str) -> Strip { Strip.from_code(code) else panic("{code} isn't a strip") }
-
-const strip_a = "1-401237bfedc89a65"
-const strip_b = "1-01548cdefb7326a9"
-const strip_c = "5-73210456a98cdefb"
+import ./samples { strip_a, strip_b, strip_c, strip_of }
 
 fn count_on(codes: [Str]) -> Int { clippings_from(codes.map(code => strip_of(code))).size }
 

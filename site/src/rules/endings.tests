@@ -1,5 +1,5 @@
 import ./hero { Thing }
-import ./strip { Strip }
+import ./samples { strip_c, strip_of }
 import ./story
 
 fn ending_with(things: List<Thing>) -> Ending { ending_for(Hero { things, feeling: :calm }) }
@@ -18,13 +18,13 @@ test ending_with {
 }
 
 test "a day that ends with both a bright idea and a cold ends in bed" {
-  kept = Strip.from_code("5-73210456a98cdefb") else panic("that's a finished trail")
+  kept = strip_of(strip_c)
   pip = story.hero_after(kept.panels())
   expect pip.has(:idea) and pip.has(:cold) and kept.ending == :sickbed
 }
 
 test "the frog is an animal, and wins no fame at the piano" {
-  kept = Strip.from_code("4-a6598401237bfedc") else panic("that's a finished trail")
+  kept = strip_of("4-a6598401237bfedc")
   expect kept.panels().any(panel => panel.scene.event == :piano and panel.arriving.has(:frog))
   expect kept.ending == :home and not clue(:stardom).contains("an animal")
 }

@@ -1,4 +1,4 @@
-import ./trail { trail_of }
+import ./samples { trail_of }
 import ./tours
 
 // An arrow for each panel of a trail.

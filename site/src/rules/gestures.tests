@@ -1,4 +1,4 @@
-fn trail_of(code: Str) -> Trail { Trail.from_code(code) else panic("{code} isn't a trail") }
+import ./samples { trail_of }
 
 test "a press steps on, goes back, or is refused" {
   expect after_press(trail_of("012"), 6) == trail_of("0126")

@@ -1,3 +1,4 @@
+import ./samples { top_billing, trail_of }
 import ./script { Scene }
 import ./tours { all_tours }
 import ./trail { all_cells }
@@ -10,7 +11,7 @@ test "an issue's arrangement never changes" {
 }
 
 test "a story, worked out by hand from the script" {
-  tour = Trail.from_code("401237bfedc89a65") else panic("that's a trail")
+  tour = trail_of(top_billing)
   expect Issue(1).read(tour).map(panel => panel.scene) == [
     :sausage_bought, :friend_for_life, :hat_swapped, :cat_climbs_higher,
     :lift_off, :slipped, :staying_dry, :key_caught,

@@ -1,6 +1,5 @@
 import ./issue { IssueNumber }
-
-fn trail_of(code: Str) -> Trail { Trail.from_code(code) else panic("{code} isn't a trail") }
+import ./samples { trail_of }
 
 test "the first issue advertises every ending" {
   expect Margin(Issue(1)).advertised() == Ending.all

@@ -1,4 +1,4 @@
-pub fn trail_of(code: Str) -> Trail { Trail.from_code(code) else panic("{code} isn't a trail") }
+import ./samples { trail_of }
 
 test "a trail may start anywhere" { expect Trail().then(each(0..cell_count)) is not none }
 
