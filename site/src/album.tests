@@ -1,6 +1,6 @@
 import test_tabs { BrowserTab, css, wait }
-import ./helpers { click_along, open_with_shelf, square, store_shelf }
-import ./rules/samples { one_short, strip_a, strip_b, strip_c }
+import ./helpers { click_along, open_page, square, store_shelf }
+import ./rules/samples { ball_and_chain, one_short, strip_a, strip_b, strip_c, top_billing }
 
 with test_tabs
 
@@ -22,7 +22,7 @@ fn finish(tab: BrowserTab, last: Str) -> List<Text> {
 }
 
 test "with an empty shelf every panel is new, until the strip is finished and adds them all" {
-  tab = open_with_shelf([], draft: one_short(strip_a))
+  tab = open_page(one_short(top_billing))
   expect marked_new(tab) == List.filled_by(15, at => at + 1)
   expect tab.attribute(square(4), "aria-description") == "A new scene"
   expect finish(tab, "5") == ["It added 16 scenes to your scrapbook."]
@@ -33,26 +33,26 @@ test "with an empty shelf every panel is new, until the strip is finished and ad
 }
 
 test "a scene that a kept strip has isn't marked, or added again" {
-  tab = open_with_shelf([strip_a], draft: one_short(strip_b))
+  tab = open_page(one_short(ball_and_chain), shelf: [strip_a])
   expect marked_new(tab) == [1, 2, 3, 4, 5, 7, 8, 9, 11, 13, 14, 15]
   expect finish(tab, "9") == ["It added 13 scenes to your scrapbook."]
 }
 
 test "a new strip that adds no scene says nothing of it" {
-  tab = open_with_shelf([strip_a, strip_b, strip_c], draft: "1-401237bfedc8956")
+  tab = open_page("401237bfedc8956", shelf: [strip_a, strip_b, strip_c])
   expect marked_new(tab) == [] and finish(tab, "a") == []
   expect tab.count(css(".shelf .label")) == 4
 }
 
 test "the marks follow what another tab keeps" {
-  tab = open_with_shelf([], draft: "1-401")
+  tab = open_page("401")
   expect marked_new(tab) == [1, 2, 3]
   store_shelf(tab, [strip_a])
   expect marked_new(tab) == []
 }
 
 test "a strip's news isn't told of another, and waits until it's read" {
-  tab = open_with_shelf([strip_c], draft: one_short(strip_a))
+  tab = open_page(one_short(top_billing), shelf: [strip_c])
   click_along(tab, "5")
   tab.click("Read Sick in Bed")
   expect tab.count(css(".added")) == 0
@@ -62,7 +62,7 @@ test "a strip's news isn't told of another, and waits until it's read" {
 }
 
 test "a mark covers no part of any picture" {
-  tab = open_with_shelf([], draft: "1-0154")
+  tab = open_page("0154")
   for (width, height) in [(1366, 768), (390, 844)] {
     tab.resize(width, height)
     pictures = tab.bounding_boxes(css(".square canvas"))
@@ -72,7 +72,7 @@ test "a mark covers no part of any picture" {
 }
 
 test "a phone's close-up says whether its scene is new" {
-  tab = open_with_shelf([strip_a], draft: "1-01548")
+  tab = open_page("01548", shelf: [strip_a])
   tab.resize(390, 844)
   expect tab.is_visible("New scene")
   click_along(tab, "c")

@@ -1,11 +1,11 @@
 import test_tabs { BrowserTab, css, open_tab }
-import ./helpers { hunt_scene, open_with_shelf, open_with_trail }
-import ./rules/samples { one_short, strip_a, top_billing }
+import ./helpers { hunt_scene, open_page }
+import ./rules/samples { one_short, top_billing }
 
 with test_tabs
 
 test "the page fits across a phone, a tablet and a laptop" {
-  tab = open_with_trail(one_short(top_billing))
+  tab = open_page(one_short(top_billing))
   tab.click(css("#cell-5"))
   tab.click("Undo")
   for (width, height) in [(340, 700), (390, 800), (820, 1100), (1024, 700), (1440, 750)] {
@@ -58,15 +58,20 @@ fn is_in_window(tab: BrowserTab, selector: Str, width: Int, height: Int) -> Bool
 // The last three have the most to list and explain, of all the issues' stories.
 test "a laptop shows the whole of Pip's card" {
   set_time_limit(120s)
-  code = each(strip_a, "320-37bfea62159dc840", "672-6a951237bfedc840", "300-401598cdefba623")
-  tab = open_with_shelf([], draft: code)
+  (issue, trail) = each(
+    (1, top_billing),
+    (320, "37bfea62159dc840"),
+    (672, "6a951237bfedc840"),
+    (300, "401598cdefba623"),
+  )
+  tab = open_page(trail, issue: issue)
   tab.resize(1366, 768)
   expect is_in_window(tab, ".pip", 1366, 768) and is_in_window(tab, ".reason", 1366, 768)
 }
 
 // These are the longest clues.
 fn open_hunting(has_scene: Bool, has_ending: Bool) -> BrowserTab {
-  tab = open_with_trail("4012376")
+  tab = open_page("4012376")
   if has_scene { hunt_scene(tab, "rain", 4) }
   if has_ending { tab.click("Sick in Bed") }
   tab
@@ -114,5 +119,5 @@ test "on a phone, the clue is in sight when its ending is picked, far below the 
 
 test "nothing that someone does at random breaks the page" {
   set_time_limit(180s)
-  open_with_trail(each("", one_short(top_billing))).run_random_steps(40)
+  open_page(each("", one_short(top_billing))).run_random_steps(40)
 }

@@ -1,5 +1,5 @@
 import test_tabs { BrowserTab, TestColor, css, open_tab, wait }
-import ./helpers { click_along, drag_along, open_with_trail, square, trail_shown }
+import ./helpers { click_along, drag_along, open_page, square, trail_shown }
 
 with test_tabs
 
@@ -127,7 +127,7 @@ fn signpost_color(tab: BrowserTab, x: F64, y: F64) -> (Int, Int, Int)? {
 test "arrows cross just the edges that the trail does, and turn gray in a dead end" {
   red = (0xe2, 0x3b, 0x3b)
   gray = (0x5b, 0x61, 0x80)
-  tab = open_with_trail("154")
+  tab = open_page("154")
   expect signpost_color(tab, 381.0, 204.0) == red
   expect signpost_color(tab, 254.0, 321.0) == gray
   expect signpost_color(tab, 254.0, 107.0) is none

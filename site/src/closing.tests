@@ -1,15 +1,14 @@
 // The second half of a double click or tap, when the first half has closed something.
 import test_tabs { BrowserTab, css, role, wait }
 import ./helpers {
-  click_along, hunt_scene, open_scrapbook, open_with_shelf, open_with_trail, scrap, square,
-  store_shelf, trail_shown,
+  click_along, hunt_scene, open_page, open_scrapbook, scrap, square, store_shelf, trail_shown,
 }
 import ./rules/samples { one_short, strip_a, top_billing }
 
 with test_tabs
 
 test "a double click on the scrapbook's cross leaves the trail, and a later click counts" {
-  tab = open_with_trail("37bfedc840")
+  tab = open_page("37bfedc840")
   tab.resize(1920, 1080)
   open_scrapbook(tab)
   tab.double_click("Close the scrapbook")
@@ -20,7 +19,7 @@ test "a double click on the scrapbook's cross leaves the trail, and a later clic
 }
 
 test "a double click on a strip's cross leaves the trail" {
-  tab = open_with_trail(one_short(top_billing))
+  tab = open_page(one_short(top_billing))
   tab.resize(1920, 1080)
   click_along(tab, "5")
   wait(2s)
@@ -50,7 +49,7 @@ fn middle(tab: BrowserTab, target: Str) -> (F64, F64) {
 test "a double click or tap on Draw a new path starts none" {
   set_time_limit(120s)
   (width, height, by_finger) = each((1920, 1080, false), (1366, 768, false), (390, 844, true))
-  tab = open_with_trail(one_short(top_billing))
+  tab = open_page(one_short(top_billing))
   tab.resize(width, height)
   click_along(tab, "5")
   wait(2s)
@@ -63,7 +62,7 @@ test "a double click or tap on Draw a new path starts none" {
 }
 
 test "a press counts at once on another panel, and in the same place after half a second" {
-  tab = open_with_trail("37bfedc840")
+  tab = open_page("37bfedc840")
   tab.resize(1920, 1080)
   by_finger = each(false, true)
   open_scrapbook(tab)
@@ -120,7 +119,7 @@ test "however something is closed, the second half of a double press changes not
   set_time_limit(180s)
   (width, height, by_finger) =
     each((1920, 1080, false), (1024, 768, false), (820, 1180, true), (844, 390, true))
-  tab = open_with_shelf([strip_a])
+  tab = open_page(shelf: [strip_a])
   tab.resize(width, height)
   var faults = List<Text>()
   for cover in Cover.all {
@@ -147,7 +146,7 @@ test "however something is closed, the second half of a double press changes not
 }
 
 test "a double click that dismisses the notice of a failed save leaves the trail" {
-  tab = open_with_trail(one_short(top_billing))
+  tab = open_page(one_short(top_billing))
   tab.resize(1366, 500)
   tab.set_storage_full(true)
   click_along(tab, "5")

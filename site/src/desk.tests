@@ -1,6 +1,6 @@
 import random
-import test_tabs { BrowserTab, css, open_blank_tab, open_tab }
-import ./helpers { click_along, open_with_trail, square, trail_shown }
+import test_tabs { BrowserTab, css, open_tab }
+import ./helpers { click_along, open_page, square, trail_shown }
 import ./rules/samples { strip_c }
 
 with test_tabs
@@ -32,7 +32,7 @@ test "playing on from a friend's link doesn't cost another tab its trail" {
 }
 
 test "a reload after Back keeps the trail that Back showed" {
-  tab = open_with_trail("")
+  tab = open_page()
   click_along(tab, "37bfedc840")
   tab.visit("/?strip={strip_c}")
   tab.click("Draw a new path")
@@ -48,7 +48,7 @@ fn draft_shown(tab: BrowserTab) -> (List<Text>, Text) {
 
 test "whatever is done in one tab, another reloads to its own trail, and a new one gets the latest" {
   set_time_limit(180s)
-  tabs = [open_with_trail("4012"), open_with_trail("fedc8")]
+  tabs = [open_page("4012"), open_page("fedc8")]
   var rng = random.new(1)
   var moves =
     [square(9), "Reverse", "Start over", "Next issue"].flat_map(move => [(0, move), (1, move)])
@@ -74,7 +74,7 @@ test "whatever is done in one tab, another reloads to its own trail, and a new o
 test "wherever a tab has been, a reload shows what it did, and a new tab gets the last drawn" {
   set_time_limit(180s)
   var rng = random.new(each(0..3))
-  tab = open_with_trail("4012")
+  tab = open_page("4012")
   for page in 1..=2 {
     tab.visit("/?strip={10 * page}-73210456a98cdefb")
     tab.click("Draw a new path")
@@ -105,9 +105,7 @@ test "wherever a tab has been, a reload shows what it did, and a new tab gets th
 
 // rules/published.tests pins every arrangement in native code. The page shuffles in JavaScript.
 test "the last issue has the arrangement that it was published with" {
-  tab = open_blank_tab()
-  tab.store(:local, "draft", "999-")
-  tab.visit("/")
+  tab = open_page(issue: 999)
   expect tab.is_visible("Issue 999") and tab.is_disabled("Next issue")
   expect List.filled_by(16, cell => tab.name_of(square(cell))) == [
     "A kiss", "The pedlar", "Bees", "A cat up a tree",
@@ -118,16 +116,12 @@ test "the last issue has the arrangement that it was published with" {
 }
 
 test "a saved trail that breaks the rules is dropped" {
-  tab = open_blank_tab()
-  tab.store(:local, "draft", "2-05")
-  tab.visit("/")
+  tab = open_page("05", issue: 2)
   expect tab.is_visible("Issue 1") and trail_shown(tab) == ""
 }
 
 test "an ending that no path in an issue reaches isn't advertised or hunted there" {
-  tab = open_blank_tab()
-  tab.store(:local, "draft", "8-")
-  tab.visit("/")
+  tab = open_page(issue: 8)
   tab.click("Locked Out")
   expect tab.has_text(css(".clue"), "Lose the key")
   tab.click("Next issue")

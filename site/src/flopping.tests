@@ -2,8 +2,8 @@
 import test_tabs { BrowserTab, TestColor, css, wait }
 import ./art/art { Color }
 import ./helpers {
-  click_along, colors_at, drag_along, facing_shown, has_color, open_scrapbook, open_with_trail,
-  scrap, square, trail_shown,
+  click_along, colors_at, drag_along, facing_shown, has_color, open_page, open_scrapbook, scrap,
+  square, trail_shown,
 }
 import ./rules/issue { Issue }
 import ./rules/samples { full_house, one_short, top_billing }
@@ -29,20 +29,20 @@ fn row_of(tab: BrowserTab, holder: Str, from: Int, to: Int, y: Int, step: Int) -
 }
 
 test "the panels that the path comes to from the right are flopped, and it ends as it did" {
-  tab = open_with_trail(one_short(top_billing))
+  tab = open_page(one_short(top_billing))
   click_along(tab, "5")
   expect facings_shown(tab) == ">>>>>>>><<<<>>><"
   expect tab.texts(css(".prompt")) == ["The end: Top Billing"]
 }
 
 test "a path that has only gone down flops nothing" {
-  tab = open_with_trail("")
+  tab = open_page()
   click_along(tab, "37bf")
   expect facings_shown(tab) == ">>>>"
 }
 
 test "panels stay flopped on the way down, and the unread ones are left alone" {
-  tab = open_with_trail("")
+  tab = open_page()
   unread = [5, 6, 7, 9, 10, 11, 13, 14, 15]
   before = unread.map(cell => row_of(tab, "#cell-{cell}", 10, 230, 140, step: 20))
   click_along(tab, "321048c")
@@ -51,7 +51,7 @@ test "panels stay flopped on the way down, and the unread ones are left alone" {
 }
 
 test "it makes no difference whether the path is clicked, dragged, tapped or keyed" {
-  tab = open_with_trail("")
+  tab = open_page()
   match each("click", "drag", "tap", "keys") {
     "click" => click_along(tab, "1045")
     "drag" => drag_along(tab, "1045")
@@ -66,7 +66,7 @@ test "it makes no difference whether the path is clicked, dragged, tapped or key
 }
 
 test "Reverse flops the panels, Undo puts them back, and a reload keeps them" {
-  tab = open_with_trail("0123")
+  tab = open_page("0123")
   expect facings_shown(tab) == ">>>>"
   tab.click("Reverse")
   expect trail_shown(tab) == "3210" and facings_shown(tab) == "><<<"
@@ -83,7 +83,7 @@ fn has_pip_at(tab: BrowserTab, holder: Str, x: Int) -> Bool {
 }
 
 test "Pip and the thief change sides, under the same caption" {
-  tab = open_with_trail(full_house)
+  tab = open_page(full_house)
   tab.click("Read the strip")
   (page, strip) = ("#cell-14", ".frames li:nth-child(6)")
   expect has_pip_at(tab, page, 170) and has_color(tab, page, 54, 151, :white)
@@ -104,11 +104,11 @@ fn expect_word(tab: BrowserTab, holder: Str, spots: [(Int, Int)], color: Color, 
 test "YOINK! moves over to the thief, and reads from left to right" {
   // The arms and the stem of the Y, and then the exclamation mark.
   spots = [(50, 50), (58, 51), (51, 59), (110, 60)]
-  expect_word(open_with_trail("37bfed"), "#cell-14", spots, :yellow, frame: 6)
+  expect_word(open_page("37bfed"), "#cell-14", spots, :yellow, frame: 6)
 }
 
 test "BOO! reads from left to right in a phone's close-up" {
-  tab = open_with_trail("37bfed")
+  tab = open_page("37bfed")
   tab.resize(390, 844)
 
   // The back and the waist of the B, and then the exclamation mark.
@@ -116,7 +116,7 @@ test "BOO! reads from left to right in a phone's close-up" {
 }
 
 test "a phone's close-up is the same way round as its panel" {
-  tab = open_with_trail("37bfe")
+  tab = open_page("37bfe")
   tab.resize(390, 844)
   click_along(tab, "d")
   wait(1s)
@@ -131,7 +131,7 @@ test "a phone's close-up is the same way round as its panel" {
 
 test "nothing is flopped in the strip, on the shelf or in the scrapbook" {
   set_time_limit(120s)
-  tab = open_with_trail(one_short(full_house))
+  tab = open_page(one_short(full_house))
   click_along(tab, "5")
   wait(2s)
   expect facings_shown(tab) == ">>>><<<<<<>>>><<"

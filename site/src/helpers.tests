@@ -11,24 +11,17 @@ import ./art/art { Color }
 import ./rules/facing { Facing }
 import ./rules/script { Event }
 
-// Opens the first issue with a trail already drawn. It has few frames, since each one is slow.
-pub fn open_with_trail(code: Str) -> BrowserTab {
-  tab = open_blank_tab()
-  tab.store(:local, "draft", "1-{code}")
-  tab.visit("/")
-  tab.set_frame_rate(2)
-  tab
-}
-
 // The page takes this for another tab's save.
 pub fn store_shelf(tab: BrowserTab, codes: List<Text>) {
   tab.store(:local, "strips", "\{\"codes\": {json.encode(codes)}}")
 }
 
-pub fn open_with_shelf(codes: List<Text>, draft: Str = "1-") -> BrowserTab {
+// Opens the page with a trail already drawn, and these strips on the shelf, oldest first. It has
+// few frames, since each one is slow.
+pub fn open_page(trail: Str = "", issue: Int = 1, shelf: List<Text> = []) -> BrowserTab {
   tab = open_blank_tab()
-  store_shelf(tab, codes)
-  tab.store(:local, "draft", draft)
+  if not shelf.is_empty() { store_shelf(tab, shelf) }
+  tab.store(:local, "draft", "{issue}-{trail}")
   tab.visit("/")
   tab.set_frame_rate(2)
   tab

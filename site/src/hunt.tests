@@ -1,7 +1,5 @@
 import test_tabs { BrowserTab, css, open_tab, role }
-import ./helpers {
-  click_along, hunt_scene, open_scrapbook, open_with_shelf, open_with_trail, square, trail_shown,
-}
+import ./helpers { click_along, hunt_scene, open_page, open_scrapbook, square, trail_shown }
 import ./rules/samples { one_short, strip_a, top_billing }
 
 with test_tabs
@@ -74,14 +72,14 @@ test "a hint names its panel, and goes once the trail changes" {
 }
 
 test "a hint to go back names and marks the last panel that can stay" {
-  tab = open_with_trail("1548")
+  tab = open_page("1548")
   tab.click("Hint")
   expect tab.texts(css(".prompt")) == ["To finish, go back to panel 2."]
   expect tab.attribute(css(".hinted"), "id") == "cell-5"
 }
 
 test "on a finished page, a hint says whether the hunt is over" {
-  tab = open_with_trail(top_billing)
+  tab = open_page(top_billing)
   tab.click("Top Billing")
   tab.click("Hint")
   expect tab.texts(css(".prompt")) == ["You made it! Pick another ending in the margin to hunt."]
@@ -100,7 +98,7 @@ fn hunt_dogs_kiss(tab: BrowserTab) { hunt_scene(tab, "kiss", 7) }
 
 test "a hunted scene has its panel marked, its ways counted, and hints that lead to it" {
   set_time_limit(120s)
-  tab = open_with_trail("")
+  tab = open_page()
   hunt_dogs_kiss(tab)
   expect tab.count(role(:dialog)) == 0 and tab.name_of(css(".square.hunted")) == "A kiss"
   expect tab.attribute(square(9), "aria-description") == "The hunted scene's panel"
@@ -125,7 +123,7 @@ test "a hunted scene has its panel marked, its ways counted, and hints that lead
 
 test "with an ending too, the counts and hints are for one strip that has both" {
   set_time_limit(120s)
-  tab = open_with_trail("4012376")
+  tab = open_page("4012376")
   hunt_dogs_kiss(tab)
   expect trail_shown(tab) == "4012376"
   tab.click("Top Billing")
@@ -138,7 +136,7 @@ test "with an ending too, the counts and hints are for one strip that has both" 
 }
 
 test "if no path has both, the page and Hint say so, and the ending fades just as it did" {
-  tab = open_with_trail("4012376")
+  tab = open_page("4012376")
   unfaded = open_endings(tab)
   hunt_dogs_kiss(tab)
   tab.click("Wedding Bells")
@@ -152,7 +150,7 @@ test "if no path has both, the page and Hint say so, and the ending fades just a
 }
 
 test "a scene that has played on a path that can't be finished has no way open" {
-  tab = open_with_trail("")
+  tab = open_page()
   hunt_scene(tab, "dog", 1)
   expect odds_shown(tab) == "This page has 108 ways to get there."
   click_along(tab, "401265")
@@ -162,7 +160,7 @@ test "a scene that has played on a path that can't be finished has no way open" 
 }
 
 test "a collected scene can be hunted, and another takes its place and its hint's" {
-  tab = open_with_shelf([strip_a])
+  tab = open_page(shelf: [strip_a])
   hunt_dogs_kiss(tab)
   tab.click("Hint")
   open_scrapbook(tab)
@@ -173,7 +171,7 @@ test "a collected scene can be hunted, and another takes its place and its hint'
 }
 
 test "a finished page that has the ending but not the scene hasn't got there" {
-  tab = open_with_trail(top_billing)
+  tab = open_page(top_billing)
   tab.click("Top Billing")
   hunt_scene(tab, "kiss", 8)
   expect odds_shown(tab).starts_with("Still open for both: 0 of ")

@@ -1,13 +1,13 @@
 // Two fingers on the panels of a phone.
 import random
 import test_tabs { BrowserTab, css, role, wait }
-import ./helpers { open_with_trail, square, trail_shown }
+import ./helpers { open_page, square, trail_shown }
 import ./rules/samples { one_short, top_billing, two_short }
 
 with test_tabs
 
 fn open_phone(code: Str) -> BrowserTab {
-  tab = open_with_trail(code)
+  tab = open_page(code)
   tab.resize(390, 844)
   tab
 }

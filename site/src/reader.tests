@@ -1,11 +1,11 @@
 import test_tabs { BrowserTab, TestColor, css, open_tab, role, wait }
-import ./helpers { click_along, colors_at, drag_along, open_with_trail, store_shelf, trail_shown }
+import ./helpers { click_along, colors_at, drag_along, open_page, store_shelf, trail_shown }
 import ./rules/samples { one_short, strip_c, top_billing, two_short }
 
 with test_tabs
 
 test "the last panel brings up the strip, in the order that it was read" {
-  tab = open_with_trail(one_short(top_billing))
+  tab = open_page(one_short(top_billing))
   click_along(tab, "5")
   wait(2s)
   expect tab.texts(css("dialog h2")) == ["Top Billing"]
@@ -22,13 +22,13 @@ test "the last panel brings up the strip, in the order that it was read" {
 }
 
 test "a drag stops at the last panel" {
-  tab = open_with_trail(two_short(top_billing))
+  tab = open_page(two_short(top_billing))
   drag_along(tab, "a656")
   expect trail_shown(tab) == top_billing
 }
 
 test "a press on the last panel doesn't start a drag that could take the ending back" {
-  tab = open_with_trail(one_short(top_billing))
+  tab = open_page(one_short(top_billing))
   drag_along(tab, "56")
   expect trail_shown(tab) == top_billing
 
@@ -39,7 +39,7 @@ test "a press on the last panel doesn't start a drag that could take the ending 
 }
 
 test "the strip doesn't come up if the last step is taken back at once" {
-  tab = open_with_trail(one_short(top_billing))
+  tab = open_page(one_short(top_billing))
   click_along(tab, "5")
   tab.click("Undo")
   wait(2s)
@@ -47,7 +47,7 @@ test "the strip doesn't come up if the last step is taken back at once" {
 }
 
 test "a strip that's been read and closed at once doesn't come up again" {
-  tab = open_with_trail(one_short(top_billing))
+  tab = open_page(one_short(top_billing))
   click_along(tab, "5")
   tab.click("Read the strip")
   tab.click("Close")
@@ -57,7 +57,7 @@ test "a strip that's been read and closed at once doesn't come up again" {
 
 test "once someone has opened any strip, the reader stays as they leave it" {
   set_time_limit(120s)
-  tab = open_with_trail(one_short(top_billing))
+  tab = open_page(one_short(top_billing))
   store_shelf(tab, [strip_c])
   click_along(tab, "5")
   tab.click(each("Read the strip", "Read Top Billing", "Read Sick in Bed"))
@@ -68,7 +68,7 @@ test "once someone has opened any strip, the reader stays as they leave it" {
 }
 
 test "a copied link shows a friend the same strip, once" {
-  tab = open_with_trail(top_billing)
+  tab = open_page(top_billing)
   tab.click("Read the strip")
   tab.click("Copy link")
   query = (tab.copied() else "").cut('?').1 else ""
@@ -86,7 +86,7 @@ test "a link to a path that breaks the rules is turned away" {
 }
 
 test "a strip is saved as a PNG of six panels by three" {
-  tab = open_with_trail(top_billing)
+  tab = open_page(top_billing)
   tab.click("Read the strip")
   tab.click("Save as a picture")
   expect tab.downloads().size == 1
@@ -107,7 +107,7 @@ fn paint_at(tab: BrowserTab, holder: Str, x: F64, y: F64) -> Text {
 fn sky(tab: BrowserTab, holder: Str) -> Text { paint_at(tab, holder, 6.0, 118.0) }
 
 test "the strip's pictures are the page's, in reading order" {
-  tab = open_with_trail(top_billing)
+  tab = open_page(top_billing)
   tab.click("Read the strip")
 
   // The third panel is the pedlar's, which is cream, and the fifth is the wind's, which is blue.
@@ -120,7 +120,7 @@ test "the strip's pictures are the page's, in reading order" {
 }
 
 test "each picture of the ending has Pip as the last panel left him, with his red balloon" {
-  tab = open_with_trail(top_billing)
+  tab = open_page(top_billing)
   tab.click("Read the strip")
   for holder in [".ending", ".frames li:last-child", ".pip"] {
     expect paint_at(tab, holder, 33.0, 73.0) == "e23b3b"
@@ -128,7 +128,7 @@ test "each picture of the ending has Pip as the last panel left him, with his re
 }
 
 test "a phone's close-up is of the latest panel" {
-  tab = open_with_trail("4012")
+  tab = open_page("4012")
   tab.resize(390, 800)
   click_along(tab, "3")
   wait(2s)
@@ -148,7 +148,7 @@ fn swatches(tab: BrowserTab, holder: Str, is_flopped: Bool = false) -> List<Test
 
 test "once a page is reversed, each of its canvases shows that panel of the new strip" {
   set_time_limit(120s)
-  tab = open_with_trail(top_billing)
+  tab = open_page(top_billing)
   before = swatches(tab, "#cell-0")
   tab.click("Reverse")
   wait(2s)

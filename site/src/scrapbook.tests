@@ -1,6 +1,6 @@
 import test_tabs { BrowserTab, TestColor, css, open_blank_tab, open_tab, role, wait }
 import ./helpers {
-  click_along, colors_at, open_scrapbook, open_with_shelf, scrap, store_shelf, trail_shown,
+  click_along, colors_at, open_page, open_scrapbook, scrap, store_shelf, trail_shown,
 }
 import ./rules/samples { one_short, strip_a, strip_b, strip_c, top_billing }
 
@@ -10,7 +10,7 @@ fn count_shown(tab: BrowserTab) -> Text { tab.texts(css(".opener b")).join("") }
 
 test "only a finished strip that's kept raises the count" {
   set_time_limit(120s)
-  tab = open_with_shelf([], draft: one_short(strip_a))
+  tab = open_page(one_short(top_billing))
   expect count_shown(tab) == "0 of 87"
   click_along(tab, "5")
   expect count_shown(tab) == "16 of 87"
@@ -28,7 +28,7 @@ test "only a finished strip that's kept raises the count" {
 }
 
 test "it has every event with its own count, and every scene with its clue, in order" {
-  tab = open_with_shelf([strip_a, strip_b])
+  tab = open_page(shelf: [strip_a, strip_b])
   open_scrapbook(tab)
   headings = tab.texts(css(".scrapbook h3"))
   expect headings.size == 16 and headings[..3] == ["Rain 1 of 5", "A kiss 2 of 8", "A dog 2 of 5"]
@@ -66,7 +66,7 @@ fn expect_smug_scene(tab: BrowserTab, title: Str, panel: Int) -> List<TestColor>
 
 test "a scene is pictured as in the oldest strip that has it, and goes with the last" {
   set_time_limit(120s)
-  tab = open_with_shelf([strip_a, strip_b])
+  tab = open_page(shelf: [strip_a, strip_b])
   dogs_kiss = css("{scrap("kiss", 7)} canvas")
   open_scrapbook(tab)
   from_a = expect_smug_scene(tab, "Top Billing", 7)
@@ -84,7 +84,7 @@ test "a scene is pictured as in the oldest strip that has it, and goes with the 
 }
 
 test "drawing a new path from a scene's strip closes the scrapbook too" {
-  tab = open_with_shelf([strip_c], draft: "1-40")
+  tab = open_page("40", shelf: [strip_c])
   open_scrapbook(tab)
   tab.click(css("#scraps-rain .clipping"))
   tab.click("Draw a new path")
@@ -92,7 +92,7 @@ test "drawing a new path from a scene's strip closes the scrapbook too" {
 }
 
 test "a strip that has just been finished doesn't come up over the scrapbook" {
-  tab = open_with_shelf([], draft: one_short(strip_a))
+  tab = open_page(one_short(top_billing))
   click_along(tab, "5")
   open_scrapbook(tab)
   wait(2s)
@@ -100,7 +100,7 @@ test "a strip that has just been finished doesn't come up over the scrapbook" {
 }
 
 test "the keyboard opens it, turns to an event, reads a strip and closes it" {
-  tab = open_with_shelf([strip_a], draft: "1-40")
+  tab = open_page("40", shelf: [strip_a])
   tab.press_in(css(".opener"), "enter")
   expect tab.is_focused("Close the scrapbook")
   for key in ["tab", "tab", "tab", "enter", "tab"] { tab.press(key) }
@@ -114,7 +114,7 @@ test "the keyboard opens it, turns to an event, reads a strip and closes it" {
 }
 
 test "it fits across any window, and a laptop has an event's scenes in one row" {
-  tab = open_with_shelf([strip_a])
+  tab = open_page(shelf: [strip_a])
   open_scrapbook(tab)
   for (width, height) in [(320, 600), (390, 844), (844, 390), (1366, 768)] {
     tab.resize(width, height)
@@ -140,7 +140,7 @@ test "the first issue lacks just four scenes, and offers the first issue that ha
 }
 
 test "accepting an offer opens that issue and hunts there, and the hunt is off after Undo" {
-  tab = open_with_shelf([], draft: "4-159d")
+  tab = open_page("159d", issue: 4)
   expect tab.name_of(css("#cell-13")) == "4. A kiss: Rosa sees the bump, and kisses it better."
   open_scrapbook(tab)
   expect tab.texts(css("{scrap("kiss", 6)} .elsewhere")) == ["Not in this issue"]
@@ -178,7 +178,7 @@ test "on a phone, a finger opens it, turns to the last event and hunts a scene" 
 }
 
 test "a double click on a scene's button doesn't reach the panel that's behind it" {
-  tab = open_with_shelf([], draft: one_short(strip_a))
+  tab = open_page(one_short(top_billing))
   tab.resize(1366, 768)
   open_scrapbook(tab)
   button = "Hunt it: Rain, scene 3"

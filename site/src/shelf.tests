@@ -1,8 +1,6 @@
 import random
 import test_tabs { BrowserTab, css, in_row, open_tab, wait }
-import ./helpers {
-  click_along, drag_along, open_with_shelf, open_with_trail, store_shelf, trail_shown,
-}
+import ./helpers { click_along, drag_along, open_page, store_shelf, trail_shown }
 import ./rules/samples { one_short, strip_a, strip_c, top_billing }
 
 with test_tabs
@@ -12,7 +10,7 @@ fn shelved(tab: BrowserTab) -> List<Text> { tab.texts(css(".shelf .label")) }
 fn stamped(tab: BrowserTab) -> List<Text> { tab.texts(css(".advert:has(.stamp) .title")) }
 
 test "a finished page is kept once, and stamps its ending in that issue alone" {
-  tab = open_with_trail(one_short(top_billing))
+  tab = open_page(one_short(top_billing))
   expect shelved(tab) == [] and tab.texts(css(".margin h2")) == ["Endings 0 of 14"]
   for standing in ["A new ending! This strip is on your shelf.", "This strip is on your shelf."] {
     click_along(tab, "65")
@@ -31,14 +29,14 @@ test "a finished page is kept once, and stamps its ending in that issue alone" {
 // Backward, Pip is soaked at the piano, catches a cold in the rain, and has already seen the
 // doctor.
 test "reversing a finished page tells another story, and keeps that too" {
-  tab = open_with_trail(one_short(top_billing))
+  tab = open_page(one_short(top_billing))
   click_along(tab, "5")
   tab.click("Reverse")
   expect shelved(tab) == ["Sick in Bed Issue 1", "Top Billing Issue 1"]
 }
 
 test "a strip can be read, removed and put back" {
-  tab = open_with_shelf([strip_a])
+  tab = open_page(shelf: [strip_a])
   tab.click("Read Top Billing")
   expect tab.texts(css("dialog h2")) == ["Top Billing"]
   tab.click("Close")
@@ -56,27 +54,27 @@ test "a friend's strip earns no stamp" {
 }
 
 test "damaged and repeated codes are passed over" {
-  tab = open_with_shelf(["1-0123456789abcdef", strip_a, "1-40", "?", strip_a])
+  tab = open_page(shelf: ["1-0123456789abcdef", strip_a, "1-40", "?", strip_a])
   expect shelved(tab) == ["Top Billing Issue 1"]
 }
 
 test "a strip is removed however its code was spelled, and the others stay" {
-  tab = open_with_shelf(["01-{top_billing.upper_ascii()}", strip_c, strip_a])
+  tab = open_page(shelf: ["01-{top_billing.upper_ascii()}", strip_c, strip_a])
   expect shelved(tab) == ["Top Billing Issue 1", "Sick in Bed Issue 5"]
   tab.click("Remove Top Billing")
   expect shelved(tab) == ["Sick in Bed Issue 5"]
 }
 
 test "a long shelf shows its newest strips first" {
-  tab = open_with_shelf(List.filled_by(10, at => "{at + 1}-{top_billing}"))
+  tab = open_page(shelf: List.filled_by(10, at => "{at + 1}-{top_billing}"))
   expect tab.texts(css(".shelf small")) == List.filled_by(8, at => "Issue {10 - at}")
   tab.click("Show older strips (2)")
   expect shelved(tab).size == 10
 }
 
 test "two tabs that finish pages both keep theirs" {
-  one = open_with_trail(one_short(top_billing))
-  other = open_with_trail("fedc89ab7654012")
+  one = open_page(one_short(top_billing))
+  other = open_page("fedc89ab7654012")
   click_along(one, "5")
   click_along(other, "3")
   wait(100ms)
@@ -84,7 +82,7 @@ test "two tabs that finish pages both keep theirs" {
 }
 
 test "with storage full, the page doesn't say that a strip was kept" {
-  tab = open_with_trail(one_short(top_billing))
+  tab = open_page(one_short(top_billing))
   tab.set_storage_full(true)
   click_along(tab, "5")
   wait(2s)
@@ -93,7 +91,7 @@ test "with storage full, the page doesn't say that a strip was kept" {
 }
 
 test "once there's room again, a strip is kept even if another tab has saved meanwhile" {
-  tab = open_with_trail(one_short(top_billing))
+  tab = open_page(one_short(top_billing))
   tab.set_storage_full(true)
   click_along(tab, "5")
   tab.set_storage_full(false)
@@ -110,7 +108,7 @@ test "the first save that has room loses nothing that any tab has kept, and undo
   var deeds: List<Deed> = Deed.all, rng = random.new(each(0..4))
   rng.shuffle(edit deeds)
   var elsewhere = [2, 3, 4].map(issue => "{issue}-{top_billing}")
-  tab = open_with_trail(one_short(top_billing))
+  tab = open_page(one_short(top_billing))
   store_shelf(tab, elsewhere)
   for deed in deeds {
     tab.set_storage_full(deed is :finish_here | :remove_here)
@@ -153,7 +151,7 @@ fn is_warned(tab: BrowserTab, title: Str) -> Bool {
 }
 
 test "a strip that found no room waits through a reload, and is saved by one that has room" {
-  tab = open_with_trail(one_short(top_billing))
+  tab = open_page(one_short(top_billing))
   fill_storage(tab)
   click_along(tab, "5")
   tab.reload()
@@ -166,7 +164,7 @@ test "a strip that found no room waits through a reload, and is saved by one tha
 }
 
 test "a strip that's removed stays removed, even while its page is showing" {
-  tab = open_with_trail(one_short(top_billing))
+  tab = open_page(one_short(top_billing))
   if each(false, true) { fill_storage(tab) }
   click_along(tab, "5")
   wait(2s)
@@ -210,7 +208,7 @@ test "with room or without, no reload or trip through the tab's history changes 
   set_time_limit(180s)
   seed = each(0..4)
   var rng = random.new(seed)
-  tab = open_with_shelf(["21-{top_billing}", "22-{top_billing}"])
+  tab = open_page(shelf: ["21-{top_billing}", "22-{top_billing}"])
   var shelf: List<Text> = ["Issue 22", "Issue 21"]
   for turn, has_room in [false, false, true] {
     for _ in 0..2 {
@@ -235,7 +233,7 @@ test "with room or without, no reload or trip through the tab's history changes 
 }
 
 test "a waiting strip doesn't come back once another tab has saved it and removed it" {
-  tab = open_with_trail(one_short(top_billing))
+  tab = open_page(one_short(top_billing))
   fill_storage(tab)
   click_along(tab, "5")
   make_room(tab)
@@ -246,7 +244,7 @@ test "a waiting strip doesn't come back once another tab has saved it and remove
 }
 
 test "a waiting strip that was removed doesn't take away the one that another tab keeps later" {
-  tab = open_with_trail(one_short(top_billing))
+  tab = open_page(one_short(top_billing))
   fill_storage(tab)
   click_along(tab, "5")
   tab.click("Remove Top Billing")
@@ -257,7 +255,7 @@ test "a waiting strip that was removed doesn't take away the one that another ta
 }
 
 test "a strip waits beside what another tab saves meanwhile, and Back doesn't undo its removal" {
-  tab = open_with_trail(one_short(top_billing))
+  tab = open_page(one_short(top_billing))
   fill_storage(tab)
   click_along(tab, "5")
   make_room(tab)
