@@ -1,5 +1,5 @@
 import test_tabs { BrowserTab, TestColor, css, open_tab, wait }
-import ./helpers { click_along, drag_along, open_page, square, trail_shown }
+import ./helpers { click_along, colors_at, drag_along, open_page, rgb_at, square, trail_shown }
 
 with test_tabs
 
@@ -17,16 +17,8 @@ test "the dog's panel depends on whether the butcher came first" {
 // Colors from all over a panel's canvas.
 fn sample(tab: BrowserTab, cell: Int) -> List<TestColor> {
   wait(1s)
-  canvas = css("#cell-{cell} canvas")
-  size = tab.bounding_box(canvas)
-  List.filled_by(
-    20,
-    at => tab.color_at(
-      canvas,
-      size.width * F64(at % 5 + 2) / 8.0,
-      size.height * F64(at / 5 + 3) / 8.0,
-    ),
-  )
+  points = List.filled_by(20, at => (F64(60 + at % 5 * 30), F64(75 + at / 5 * 25)))
+  colors_at(tab, "#cell-{cell}", points)
 }
 
 test "a panel is redrawn for what came before it, and never for what comes after" {
@@ -116,24 +108,19 @@ test "Undo moves the focus to the end of the trail, unless the focus is somewher
   expect trail_shown(tab) == "01" and tab.is_focused("Undo")
 }
 
-// The overlay's color at a point of the page, which is 1016 by 856 in the drawing's own units.
-fn signpost_color(tab: BrowserTab, x: F64, y: F64) -> (Int, Int, Int)? {
-  canvas = css(".signposts canvas")
-  scale = tab.bounding_box(canvas).width / 1016.0
-  color = tab.color_at(canvas, x * scale, y * scale)
-  if color.a == 0 { none } else { (color.r, color.g, color.b) }
+fn signpost_color(tab: BrowserTab, x: Int, y: Int) -> Int? {
+  rgb_at(tab, ".signposts", x, y, size: (1016, 856))
 }
 
 test "arrows cross just the edges that the trail does, and turn gray in a dead end" {
-  red = (0xe2, 0x3b, 0x3b)
-  gray = (0x5b, 0x61, 0x80)
+  (red, gray) = (0xe23b3b, 0x5b6180)
   tab = open_page("154")
-  expect signpost_color(tab, 381.0, 204.0) == red
-  expect signpost_color(tab, 254.0, 321.0) == gray
-  expect signpost_color(tab, 254.0, 107.0) is none
+  expect signpost_color(tab, 381, 204) == red
+  expect signpost_color(tab, 254, 321) == gray
+  expect signpost_color(tab, 254, 107) is none
 
   // An arrow's head is wider than its tail, and this one points left.
-  expect signpost_color(tab, 250.0, 312.0) == gray and signpost_color(tab, 266.0, 305.0) is none
+  expect signpost_color(tab, 250, 312) == gray and signpost_color(tab, 266, 305) is none
   click_along(tab, "5")
-  expect signpost_color(tab, 254.0, 321.0) is none
+  expect signpost_color(tab, 254, 321) is none
 }

@@ -2,8 +2,8 @@
 import test_tabs { BrowserTab, TestColor, css, wait }
 import ./art/art { Color }
 import ./helpers {
-  click_along, colors_at, drag_along, facing_shown, has_color, open_page, open_scrapbook, scrap,
-  square, trail_shown,
+  click_along, colors_at, drag_along, facing_shown, has_color, open_page, open_scrapbook, pixel,
+  rgb_at, scrap, square, trail_shown,
 }
 import ./rules/issue { Issue }
 import ./rules/samples { full_house, one_short, top_billing }
@@ -25,7 +25,8 @@ fn facings_shown(tab: BrowserTab) -> Text {
 
 // Colors from along a row of a picture, between two points in the drawing's own units.
 fn row_of(tab: BrowserTab, holder: Str, from: Int, to: Int, y: Int, step: Int) -> List<TestColor> {
-  colors_at(tab, holder, List.filled_by((to - from) / step, at => (2 * (from + at * step), 2 * y)))
+  points = List.filled_by((to - from) / step, at => pixel(2 * (from + at * step), 2 * y))
+  colors_at(tab, holder, points)
 }
 
 test "the panels that the path comes to from the right are flopped, and it ends as it did" {
@@ -140,11 +141,8 @@ test "nothing is flopped in the strip, on the shelf or in the scrapbook" {
   expect has_pip_at(tab, ".frames li:nth-child(6)", 70)
   tab.press("escape")
 
-  // The shelf's ribbon is 4510 units long, and the thief's picture starts 1260 along it.
-  ribbon = css(".ribbon canvas")
-  scale = tab.bounding_box(ribbon).width / 4510.0
-  coat = tab.color_at(ribbon, (1260.0 + 70.0) * scale, (10.0 + 150.0) * scale)
-  expect (coat.r << 16 | coat.g << 8 | coat.b) == Color.teal.rgb
+  // The thief's picture starts 1260 units along the shelf's ribbon, and 10 down.
+  expect rgb_at(tab, ".ribbon", 1260 + 70, 10 + 150, size: (4510, 220)) == Color.teal.rgb
 
   open_scrapbook(tab)
   expect has_pip_at(tab, scrap("thief", 5), 70)

@@ -61,23 +61,34 @@ pub fn trail_shown(tab: BrowserTab) -> Text {
   numbered.sorted().map(((_, cell)) => cell.hex(1)).join("")
 }
 
-// Colors from the middles of some pixels of a picture's canvas, which is 480 by 400.
-pub fn colors_at(tab: BrowserTab, holder: Str, spots: [(Int, Int)]) -> List<TestColor> {
+// Most pictures are this size, in the drawing's own units.
+const panel_size = (240, 200)
+
+// The colors at some points of the picture in `holder`, which are in the drawing's own units.
+pub fn colors_at(
+  tab: BrowserTab,
+  holder: Str,
+  points: [(F64, F64)],
+  size: (Int, Int) = panel_size,
+) -> List<TestColor> {
   canvas = css("{holder} canvas")
-  size = tab.bounding_box(canvas)
-  spots.map(
-    ((x, y)) => tab.color_at(
-      canvas,
-      size.width * (F64(x) + 0.5) / 480.0,
-      size.height * (F64(y) + 0.5) / 400.0,
-    )
+  box = tab.bounding_box(canvas)
+  points.map(
+    ((x, y)) => tab.color_at(canvas, box.width * x / F64(size.0), box.height * y / F64(size.1))
   )
 }
 
-// Whether a picture has this color at a point, in the drawing's own 240 by 200 units.
+// The middle of one of a canvas's pixels, where it has two to a unit, as a panel does.
+pub fn pixel(x: Int, y: Int) -> (F64, F64) { ((F64(x) + 0.5) / 2.0, (F64(y) + 0.5) / 2.0) }
+
+// The color at one point, as in 0xe23b3b, or none if nothing is drawn there.
+pub fn rgb_at(tab: BrowserTab, holder: Str, x: Int, y: Int, size: (Int, Int) = panel_size) -> Int? {
+  color = colors_at(tab, holder, [pixel(2 * x, 2 * y)], size: size)[0]
+  if color.a == 0 { none } else { color.r << 16 | color.g << 8 | color.b }
+}
+
 pub fn has_color(tab: BrowserTab, holder: Str, x: Int, y: Int, color: Color) -> Bool {
-  found = colors_at(tab, holder, [(2 * x, 2 * y)])[0]
-  (found.r << 16 | found.g << 8 | found.b) == color.rgb
+  rgb_at(tab, holder, x, y) == color.rgb
 }
 
 // A spot of scenery that none of an event's scenes covers, and that's on only one side of it.

@@ -1,5 +1,8 @@
 import test_tabs { BrowserTab, TestColor, css, open_tab, role, wait }
-import ./helpers { click_along, colors_at, drag_along, open_page, store_shelf, trail_shown }
+import ./art/finales { thumbnail_height }
+import ./helpers {
+  click_along, colors_at, drag_along, open_page, pixel, rgb_at, store_shelf, trail_shown,
+}
 import ./rules/samples { one_short, strip_c, top_billing, two_short }
 
 with test_tabs
@@ -95,35 +98,27 @@ test "a strip is saved as a PNG of six panels by three" {
   expect png.body.be32(16) == 3020 and png.body.be32(20) == 1280
 }
 
-// The color at a point of a picture, which is 240 by 200 in the drawing's own units.
-fn paint_at(tab: BrowserTab, holder: Str, x: F64, y: F64) -> Text {
-  canvas = css("{holder} canvas")
-  scale = tab.bounding_box(canvas).width / 240.0
-  color = tab.color_at(canvas, x * scale, y * scale)
-  (color.r << 16 | color.g << 8 | color.b).hex(6)
-}
-
 // The color of the sky in a picture, at a point near its left edge.
-fn sky(tab: BrowserTab, holder: Str) -> Text { paint_at(tab, holder, 6.0, 118.0) }
+fn sky(tab: BrowserTab, holder: Str) -> Int? { rgb_at(tab, holder, 6, 118) }
 
 test "the strip's pictures are the page's, in reading order" {
   tab = open_page(top_billing)
   tab.click("Read the strip")
 
   // The third panel is the pedlar's, which is cream, and the fifth is the wind's, which is blue.
-  expect sky(tab, ".frames li:nth-child(4)") == "fff0b8" and sky(tab, "#cell-1") == "fff0b8"
-  expect sky(tab, ".frames li:nth-child(6)") == "6cc6f2" and sky(tab, "#cell-3") == "6cc6f2"
+  expect sky(tab, ".frames li:nth-child(4)") == 0xfff0b8 and sky(tab, "#cell-1") == 0xfff0b8
+  expect sky(tab, ".frames li:nth-child(6)") == 0x6cc6f2 and sky(tab, "#cell-3") == 0x6cc6f2
 
   // Top Billing is set at night.
-  expect sky(tab, ".ending") == "2f3577" and sky(tab, ".frames li:last-child") == "2f3577"
-  expect sky(tab, ".margin li:nth-child(9)") == "2f3577"
+  expect sky(tab, ".ending") == 0x2f3577 and sky(tab, ".frames li:last-child") == 0x2f3577
+  expect rgb_at(tab, ".margin li:nth-child(9)", 6, 118, size: (240, thumbnail_height)) == 0x2f3577
 }
 
 test "each picture of the ending has Pip as the last panel left him, with his red balloon" {
   tab = open_page(top_billing)
   tab.click("Read the strip")
   for holder in [".ending", ".frames li:last-child", ".pip"] {
-    expect paint_at(tab, holder, 33.0, 73.0) == "e23b3b"
+    expect rgb_at(tab, holder, 33, 73) == 0xe23b3b
   }
 }
 
@@ -132,18 +127,19 @@ test "a phone's close-up is of the latest panel" {
   tab.resize(390, 800)
   click_along(tab, "3")
   wait(2s)
-  expect sky(tab, ".close-up") == "6cc6f2"
+  expect sky(tab, ".close-up") == 0x6cc6f2
   click_along(tab, "1")
   wait(2s)
-  expect sky(tab, ".close-up") == "fff0b8"
+  expect sky(tab, ".close-up") == 0xfff0b8
 }
 
 // These include a row across the caption, since that's different in every scene. The rest keep off
 // the edges of shapes, which the browser doesn't smooth quite the same way in a mirror image.
 fn swatches(tab: BrowserTab, holder: Str, is_flopped: Bool = false) -> List<TestColor> {
-  below =
-    [(124, 300), (240, 230), (360, 280)].map(((x, y)) => (if is_flopped { 479 - x } else { x }, y))
-  colors_at(tab, holder, List.filled_by(12, at => (190 + at * 9, 26)) + below)
+  below = [(124, 300), (240, 230), (360, 280)].map(
+    ((x, y)) => pixel(if is_flopped { 479 - x } else { x }, y)
+  )
+  colors_at(tab, holder, List.filled_by(12, at => pixel(190 + at * 9, 26)) + below)
 }
 
 test "once a page is reversed, each of its canvases shows that panel of the new strip" {

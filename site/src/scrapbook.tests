@@ -1,6 +1,6 @@
 import test_tabs { BrowserTab, TestColor, css, open_blank_tab, open_tab, role, wait }
 import ./helpers {
-  click_along, colors_at, open_page, open_scrapbook, scrap, store_shelf, trail_shown,
+  click_along, colors_at, open_page, open_scrapbook, pixel, scrap, store_shelf, trail_shown,
 }
 import ./rules/samples { one_short, strip_a, strip_b, strip_c, top_billing }
 
@@ -50,7 +50,7 @@ test "an empty scrapbook gives away no picture or caption" {
 
 // The drawings differ only in how Pip looks, which is mostly in the middle of the picture.
 fn pip_colors(tab: BrowserTab, holder: Str) -> List<TestColor> {
-  colors_at(tab, holder, List.filled_by(30, at => (150 + at % 5 * 40, 200 + at / 5 * 30)))
+  colors_at(tab, holder, List.filled_by(30, at => pixel(150 + at % 5 * 40, 200 + at / 5 * 30)))
 }
 
 // Follows the smug scene to its strip, checks that it's pictured as in this panel, and comes back.
