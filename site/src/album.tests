@@ -1,5 +1,5 @@
-import test_tabs { BrowserTab, css, wait }
-import ./helpers { click_along, open_page, square, store_shelf }
+import test_tabs { BrowserTab, css, role, wait }
+import ./helpers { click_along, open_page, square, store_shelf, trail_shown }
 import ./rules/samples { ball_and_chain, one_short, strip_a, strip_b, strip_c, top_billing }
 
 with test_tabs
@@ -59,6 +59,17 @@ test "a strip's news isn't told of another, and waits until it's read" {
   tab.click("Close")
   tab.click("Read the strip")
   expect tab.count(css(".added")) == 1
+}
+
+test "Undo back to a finished page keeps no strip, and finishing it again is news again" {
+  tab = open_page(one_short(top_billing))
+  _ = finish(tab, "5")
+  for button in ["Close", "Remove Top Billing", "Start over", "Undo"] { tab.click(button) }
+  wait(2s)
+  expect trail_shown(tab) == top_billing and tab.count(role(:dialog)) == 0
+  expect tab.count(css(".shelf .label")) == 0 and tab.texts(css(".opener b")) == ["0 of 87"]
+  expect finish(tab, "65") == ["It added 16 scenes to your scrapbook."]
+  expect tab.texts(css(".standing")) == ["A new ending! This strip is on your shelf."]
 }
 
 test "a mark covers no part of any picture" {

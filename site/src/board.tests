@@ -91,6 +91,20 @@ test "the keyboard picks a start, draws and retraces" {
   expect tab.is_focused(square(1))
 }
 
+test "an arrow off the page, or a key with Ctrl, draws nothing and leaves nothing to undo" {
+  tab = open_page()
+  click_along(tab, "0123")
+  for key in ["right", "up", "ctrl+down", "ctrl+backspace"] {
+    tab.press(key)
+    expect trail_shown(tab) == "0123"
+  }
+
+  tab.press("down")
+  expect trail_shown(tab) == "01237"
+  for _ in 0..2 { tab.click("Undo") }
+  expect trail_shown(tab) == "012"
+}
+
 test "Space after a drag leaves the trail whole" {
   tab = open_tab("/")
   drag_along(tab, "0123765")

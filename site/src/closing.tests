@@ -77,6 +77,23 @@ test "a press counts at once on another panel, and in the same place after half 
   expect trail_shown(tab) == "3"
 }
 
+test "a second press is dropped only if it's near the first, and a finger may be further off" {
+  (by_finger, below, trail) = each(
+    (false, 10.0, "37bfedc840"),
+    (false, 20.0, "3"),
+    (true, 30.0, "37bfedc840"),
+    (true, 50.0, "3"),
+  )
+  tab = open_page("37bfedc840")
+  tab.resize(1920, 1080)
+  open_scrapbook(tab)
+  (x, y) = middle(tab, "Close the scrapbook")
+  press_at(tab, x, y, by_finger)
+  wait(200ms)
+  press_at(tab, x, y + below, by_finger)
+  expect tab.count(role(:dialog)) == 0 and trail_shown(tab) == trail
+}
+
 type Cover = scrapbook | strip | strip_over_scrapbook | toast | scene_clue
 
 fn put_up(tab: BrowserTab, cover: Cover) {

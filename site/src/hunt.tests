@@ -135,6 +135,19 @@ test "with an ending too, the counts and hints are for one strip that has both" 
   expect trail_shown(tab) == "37bfedc840126a95" and odds_shown(tab) == "You got there!"
 }
 
+test "Keep hunting leaves a scene hunted, and a second press on the ending calls off only that" {
+  tab = open_page()
+  tab.click("Top Billing")
+  hunt_dogs_kiss(tab)
+  expect odds_shown(tab) == "This page has 3 ways to get both."
+  clues = tab.texts(css(".clue p"))
+  open_scrapbook(tab)
+  tab.click("Keep hunting: A kiss, scene 7")
+  expect tab.texts(css(".clue p")) == clues
+  tab.click("Top Billing")
+  expect odds_shown(tab) == "This page has 4 ways to get there."
+}
+
 test "if no path has both, the page and Hint say so, and the ending fades just as it did" {
   tab = open_page("4012376")
   unfaded = open_endings(tab)

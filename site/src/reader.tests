@@ -3,7 +3,7 @@ import ./art/finales { thumbnail_height }
 import ./helpers {
   click_along, colors_at, drag_along, open_page, pixel, rgb_at, store_shelf, trail_shown,
 }
-import ./rules/samples { one_short, strip_c, top_billing, two_short }
+import ./rules/samples { one_short, strip_a, strip_c, top_billing, two_short }
 
 with test_tabs
 
@@ -47,6 +47,31 @@ test "the strip doesn't come up if the last step is taken back at once" {
   tab.click("Undo")
   wait(2s)
   expect tab.count(role(:dialog)) == 0
+}
+
+test "the strip comes up if the last step is taken back and then restored at once" {
+  tab = open_page(one_short(top_billing))
+  click_along(tab, "56")
+  tab.click("Undo")
+  wait(2s)
+  expect tab.texts(css("dialog h2")) == ["Top Billing"]
+}
+
+test "the pause before the strip begins again each time that the page is finished" {
+  tab = open_page(one_short(top_billing))
+  click_along(tab, "5")
+  wait(1s)
+  click_along(tab, "65")
+  wait(1s)
+  expect tab.count(role(:dialog)) == 0
+  wait(300ms)
+  expect tab.texts(css("dialog h2")) == ["Top Billing"]
+}
+
+test "a page that opens already finished brings up no strip" {
+  tab = open_page(top_billing)
+  wait(2s)
+  expect trail_shown(tab) == top_billing and tab.count(role(:dialog)) == 0
 }
 
 test "a strip that's been read and closed at once doesn't come up again" {

@@ -1,7 +1,7 @@
 import random
 import test_tabs { BrowserTab, css, in_row, open_tab, wait }
 import ./helpers { click_along, drag_along, open_page, store_shelf, trail_shown }
-import ./rules/samples { one_short, strip_a, strip_c, top_billing }
+import ./rules/samples { ball_and_chain, one_short, strip_a, strip_c, top_billing }
 
 with test_tabs
 
@@ -268,4 +268,30 @@ test "a strip waits beside what another tab saves meanwhile, and Back doesn't un
   expect shelved(tab) == ["Sick in Bed Issue 5"] and not is_warned(tab, "Sick in Bed")
   tab.reload()
   expect shelved(tab) == ["Sick in Bed Issue 5"]
+}
+
+test "a shelf, a draft and waiting changes all open as they've always been stored" {
+  tab = open_page()
+  tab.store(:local, "strips", `{"codes":["1-401237bfedc89a65","1-01548cdefb7326a9"]}`)
+  tab.store(:tab, "draft", "1-4012")
+  tab.store(:tab, "waiting", `{"removed":["1-401237bfedc89a65"],"added":["5-73210456a98cdefb"]}`)
+  tab.reload()
+  expect trail_shown(tab) == "4012"
+  expect shelved(tab) == ["Sick in Bed Issue 5", "Ball and Chain Issue 1"]
+  expect shelved(open_tab("/")) == shelved(tab)
+}
+
+test "waiting changes that can't be read are passed over without a message" {
+  tab = open_page(one_short(top_billing))
+  click_along(tab, "5")
+  wait(2s)
+  for button in ["Close", "Start over"] { tab.click(button) }
+  tab.store(:tab, "waiting", `{"added": [`)
+  tab.reload()
+  expect shelved(tab) == ["Top Billing Issue 1"]
+  expect tab.count(css(".toast")) == 0 and not tab.is_visible("Dismiss")
+  click_along(tab, ball_and_chain)
+  tab.reload()
+  expect shelved(tab) == ["Ball and Chain Issue 1", "Top Billing Issue 1"]
+  expect tab.texts(css(".opener b")) == ["29 of 87"]
 }
