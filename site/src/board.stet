@@ -1,22 +1,11 @@
-// The sixteen panels, and drawing on them by pointer or by keyboard.
-import browser
+// The sixteen panels, and drawing on them by keyboard. hand.stet draws by pointer.
 import icons { Icon }
 import ./desk
+import ./hand
 import ./picture { Picture }
 import ./rules/captions { caption }
 import ./rules/facing { facing_at }
-import ./rules/gestures { Spot, cells_crossed }
-import ./rules/trail { Cell, Direction, all_cells, neighbor, side }
-
-// The pointer that's drawing, and where it was last seen.
-data Stroke { pointer: Int, spot: Spot }
-
-var stroke: Stroke? = none
-
-// A finger that's still on the panel where it landed may be half of a pinch. So it presses that
-// panel only as it lifts or leaves.
-var resting: Stroke? = none
-var is_second_finger = false
+import ./rules/trail { Cell, Direction, all_cells, neighbor }
 
 // The keyboard is at the end of the trail, or here while there's no trail.
 var last_focused: Cell = 0
@@ -27,81 +16,10 @@ var has_focus = false
 // However the trail changes, the focus goes with its end, or Space would cut it back. That waits
 // until a drag is over, since moving the focus can scroll the page.
 task follow_cursor {
-  run while @stroke is none
+  run while not hand.is_drawing
   restart on @cursor
 
   if @has_focus { Window.focus("cell-{@cursor}") }
-}
-
-fn spot_of(event: PointerEvent) -> Spot {
-  Spot { x: F64(side) * event.x / event.width, y: F64(side) * event.y / event.height }
-}
-
-// Either finger of a pinch may land off the panels. This hears each one before they do.
-fn watch_fingers() {
-  window.on_pointerdown(press => {
-    @resting = none
-    @is_second_finger = not press.is_primary
-
-    // The browser zooms however late the second finger is, which moves the panels under the first.
-    if @is_second_finger { @stroke = none }
-  }, capture: true)
-}
-
-fn put_down(event: PointerEvent) {
-  if event.button != 0 { return }
-  start = Stroke { pointer: event.id, spot: spot_of(event) }
-  if not event.touch {
-    begin(start)
-  } else if not @is_second_finger and @stroke is none {
-    @resting = start
-  }
-}
-
-fn begin(start: Stroke) {
-  @resting = none
-  cell = start.spot.cell() else return
-  was_finished = desk.drawn.is_finished()
-  desk.press(cell)
-
-  // As in `move`, a slip of the hand mustn't take back the ending that this press has just reached.
-  has_just_finished = desk.drawn.is_finished() and not was_finished
-  if desk.remark != :refused and not has_just_finished { @stroke = start }
-}
-
-fn move(event: PointerEvent) {
-  spot = spot_of(event)
-  if @resting is some(finger) and finger.pointer == event.id {
-    if spot.cell() == finger.spot.cell() {
-      @resting = Stroke { ..finger, spot }
-    } else {
-      begin(finger)
-    }
-  }
-
-  held = @stroke else return
-  if held.pointer != event.id { return }
-  @stroke = Stroke { ..held, spot }
-  for cell in cells_crossed(held.spot, spot) {
-    was_finished = desk.drawn.is_finished()
-    desk.drag_to(cell)
-
-    // The last panel ends the stroke, so that a slip of the hand can't take the ending back.
-    if desk.drawn.is_finished() and not was_finished {
-      @stroke = none
-      return
-    }
-  }
-}
-
-fn lift(event: PointerEvent) {
-  if @resting is some(finger) and finger.pointer == event.id { begin(finger) }
-  let_go(event)
-}
-
-fn let_go(event: PointerEvent) {
-  if @resting?.pointer == event.id { @resting = none }
-  if @stroke?.pointer == event.id { @stroke = none }
 }
 
 fn steer(direction: Direction) {
@@ -128,17 +46,17 @@ pub view Board() {
     class="board"
     role="group"
     aria-label="The comic page"
-    on.mount={watch_fingers()}
-    on.pointerdown={put_down(event)}
-    on.pointermove={move(event)}
-    on.pointerup={lift(event)}
-    on.pointercancel={let_go(event)}
+    on.mount={hand.watch_for_pinches()}
+    on.pointerdown={hand.put_down(event)}
+    on.pointermove={hand.move(event)}
+    on.pointerup={hand.lift(event)}
+    on.pointercancel={hand.cancel(event)}
     on.keydown={use_key(event)}
     on.focusin={@has_focus = true}
     on.focusout={@has_focus = false}
   >
     for cell in all_cells { <Square cell={cell}/> }
-    <div class="overlay pen-line" class.showing={@stroke is not none}>
+    <div class="overlay pen-line" class.showing={hand.is_drawing}>
       <Picture subject={:pen_line(desk.drawn)} sharpness={1.0}/>
     </div>
     <div class="overlay signposts">

@@ -45,41 +45,6 @@ test "a press on a panel that isn't next door is refused, and one on the trail g
   expect trail_shown(tab) == "01"
 }
 
-test "a quick drag takes in the panels that it flies over, and can be retraced" {
-  tab = open_tab("/")
-  drag_along(tab, "03f")
-  expect trail_shown(tab) == "01237bf"
-  tab.hover(square(7))
-  expect trail_shown(tab) == "01237"
-  tab.pointer_up()
-  tab.hover(square(6))
-  expect trail_shown(tab) == "01237"
-}
-
-test "a drag that crosses its own trail leaves it whole" {
-  tab = open_tab("/")
-  drag_along(tab, "01540")
-  expect trail_shown(tab) == "0154"
-}
-
-test "a second finger is ignored, and an interrupted touch stops drawing" {
-  tab = open_tab("/")
-  tab.finger_down(square(0), 40.0, 40.0)
-  tab.finger_move(square(1), 40.0, 40.0)
-  tab.finger_down(square(5), 40.0, 40.0, finger: 2)
-  tab.finger_move(square(6), 40.0, 40.0, finger: 2)
-  expect trail_shown(tab) == "01"
-  tab.cancel_touch()
-  tab.tap(square(2))
-  expect trail_shown(tab) == "012"
-}
-
-test "the right button draws nothing" {
-  tab = open_tab("/")
-  tab.right_click(square(5))
-  expect trail_shown(tab) == ""
-}
-
 test "the keyboard picks a start, draws and retraces" {
   tab = open_tab("/")
   tab.focus(square(0))

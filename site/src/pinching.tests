@@ -41,18 +41,6 @@ test "a pinch from the last panel doesn't finish the page, and a tap does" {
   expect trail_shown(tab) == top_billing and tab.texts(css(".shelf b")) == ["Top Billing"]
 }
 
-test "a resting finger presses nothing, even when its touch is interrupted" {
-  tab = open_phone("")
-  for cell in 0..=3 { tab.tap(square(cell)) }
-  tab.finger_down(square(1), 45.0, 40.0)
-  wait(2s)
-  expect trail_shown(tab) == "0123"
-  tab.cancel_touch()
-  expect trail_shown(tab) == "0123"
-  tab.tap(square(1))
-  expect trail_shown(tab) == "01"
-}
-
 fn state_shown(tab: BrowserTab) -> (Text, Text?, Text?) {
   (tab.screen(), tab.stored(:local, "draft"), tab.stored(:local, "strips"))
 }

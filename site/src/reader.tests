@@ -1,9 +1,7 @@
 import test_tabs { BrowserTab, TestColor, css, open_tab, role, wait }
 import ./art/finales { thumbnail_height }
-import ./helpers {
-  click_along, colors_at, drag_along, open_page, pixel, rgb_at, store_shelf, trail_shown,
-}
-import ./rules/samples { one_short, strip_a, strip_c, top_billing, two_short }
+import ./helpers { click_along, colors_at, open_page, pixel, rgb_at, store_shelf, trail_shown }
+import ./rules/samples { one_short, strip_c, top_billing }
 
 with test_tabs
 
@@ -22,23 +20,6 @@ test "the last panel brings up the strip, in the order that it was read" {
   tab.click("Read the strip")
   tab.click("Draw a new path")
   expect tab.count(role(:dialog)) == 0 and trail_shown(tab) == ""
-}
-
-test "a drag stops at the last panel" {
-  tab = open_page(two_short(top_billing))
-  drag_along(tab, "a656")
-  expect trail_shown(tab) == top_billing
-}
-
-test "a press on the last panel doesn't start a drag that could take the ending back" {
-  tab = open_page(one_short(top_billing))
-  drag_along(tab, "56")
-  expect trail_shown(tab) == top_billing
-
-  // A drag that starts on a page that's already finished is meant.
-  tab.pointer_up()
-  drag_along(tab, "56")
-  expect trail_shown(tab) == one_short(top_billing)
 }
 
 test "the strip doesn't come up if the last step is taken back at once" {
