@@ -2,10 +2,7 @@
 import json { Json }
 import storage
 import widgets/toasts
-import ./rules/clippings { clippings_from }
 import ./rules/draft { Draft }
-import ./rules/endings { Ending }
-import ./rules/issue { IssueNumber }
 import ./rules/strip { Strip }
 
 data Album { codes: List<Text> = [] }
@@ -83,12 +80,6 @@ live other_tabs = storage.watch(album_key, on.outside_change: drop_what_is_saved
 // Newest first. A code that's damaged, or is there twice, is passed over.
 pub live strips =
   Set.of(@saved.value.codes.filter_map(code => Strip.from_code(code)).reversed()).keys()
-
-pub live clippings = clippings_from(@strips)
-
-pub fn has_found(issue: IssueNumber, ending: Ending) -> Bool {
-  @strips.any(strip => strip.draft.issue == issue and strip.ending == ending)
-}
 
 pub fn keep(strip: Strip) {
   var changes = waiting_changes()

@@ -1,5 +1,6 @@
 // The sixteen panels, and drawing on them by keyboard. hand.stet draws by pointer.
 import icons { Icon }
+import ./collection
 import ./desk
 import ./hand
 import ./picture { Picture }
@@ -80,7 +81,7 @@ view Square(cell: Cell) {
     none => @happening.title
   }
 
-  live is_new = @place is some(at) and desk.is_new(desk.panels[at])
+  live is_new = @place is some(at) and collection.is_new(desk.panels[at])
   live is_hunted = desk.hunted.scene?.event == @happening
 
   <button

@@ -2,6 +2,7 @@
 import page
 import extra/undo
 import ./album
+import ./collection
 import ./reader
 import ./rules/draft { Draft }
 import ./rules/endings { Ending }
@@ -9,7 +10,6 @@ import ./rules/gestures { after_drag, after_press }
 import ./rules/issue { Issue, IssueNumber }
 import ./rules/margin { Goal, Hint, Margin }
 import ./rules/script { Scene }
-import ./rules/story { Panel }
 import ./rules/strip { Strip }
 import ./rules/trail { Cell, Trail }
 
@@ -43,9 +43,6 @@ pub live hunted = Goal {
   ending: @advertised.first_where(ending => ending == @chosen_ending),
   scene: if @chosen_scene is some(scene) and @margin.has_scene(scene) { scene } else { none },
 }
-
-// Whether a panel's scene has yet to be collected.
-pub fn is_new(panel: Panel) -> Bool { not album.clippings.has(panel.scene) }
 
 // The panel that a hint says to press, if there's one showing.
 pub live hinted_cell: Cell? = match @remark {
@@ -82,10 +79,9 @@ fn change_to(next: Draft) {
 }
 
 fn on_finishing(strip: Strip) {
-  is_discovery = not album.has_found(strip.draft.issue, strip.ending)
-  scenes_added = strip.panels().count(panel => is_new(panel))
+  collection.note_news(strip)
   album.keep(strip)
-  reader.unveil(reader.News { strip, is_discovery, scenes_added })
+  reader.unveil(strip)
 }
 
 fn redraw(trail: Trail) { change_to(Draft { issue: @issue_number, trail }) }

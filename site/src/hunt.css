@@ -11,7 +11,7 @@ li { margin: 0; min-width: 0 }
 .out-of-reach :global(canvas) { filter: grayscale(1); opacity: 0.3 }
 .out-of-reach .title { color: #6b6575; text-decoration: line-through }
 
-.stamp {
+.tick {
   position: absolute;
   top: -4px;
   right: -4px;
@@ -24,7 +24,7 @@ li { margin: 0; min-width: 0 }
   background: #8fd16a;
 }
 
-.stamp :global(svg) { stroke-width: 4 }
+.tick :global(svg) { stroke-width: 4 }
 
 .clue {
   display: flex;

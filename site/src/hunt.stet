@@ -1,6 +1,6 @@
 // The endings in the margin, and the clues for whatever is being hunted.
 import icons { Icon }
-import ./album
+import ./collection
 import ./desk
 import ./picture { Picture }
 import ./rules/arrivals { scene_clue }
@@ -10,11 +10,11 @@ import ./rules/trail { Trail }
 
 live within_reach = desk.margin.within_reach(desk.drawn)
 
-live found_count = desk.advertised.count(ending => album.has_found(desk.issue_number, ending))
+live tick_count = desk.advertised.count(ending => collection.has_tick(desk.issue_number, ending))
 
 pub view Endings() {
   <section class="margin" aria-label="Endings">
-    <h2>"Endings "<small>"{@found_count} of {desk.advertised.size}"</small></h2>
+    <h2>"Endings "<small>"{@tick_count} of {desk.advertised.size}"</small></h2>
     <ul>
       for ending in desk.advertised key ending { <li><Advert ending={ending}/></li> }
     </ul>
@@ -33,8 +33,8 @@ view Advert(ending: Ending) {
   >
     <Picture subject={:thumbnail(ending)} sharpness={1.0}/>
     <span class="title">{ending.title}</span>
-    if album.has_found(desk.issue_number, ending) {
-      <span class="stamp"><Icon name={icons.check}/><span class="sr-only">" (found)"</span></span>
+    if collection.has_tick(desk.issue_number, ending) {
+      <span class="tick"><Icon name={icons.check}/><span class="sr-only">" (found)"</span></span>
     }
   </button>
 }

@@ -6,6 +6,7 @@ import widgets/dialog
 import widgets/toasts
 import ./album
 import ./art/strips { sheet, sheet_size }
+import ./collection
 import ./desk
 import ./painter { paint }
 import ./picture { Picture }
@@ -16,29 +17,21 @@ import ./scrapbook
 
 var showing: Strip? = none
 
-// What a strip brought to the shelf. A discovery is one that earned its ending a tick.
-pub data News { strip: Strip, is_discovery: Bool, scenes_added: Int }
-
-// The news of the strip that has just been finished, until it has been read.
-var news: News? = none
-live news_showing = if @news?.strip == @showing { @news } else { none }
-
 pub fn open(strip: Strip) {
   unveil.stop()
   @showing = strip
 }
 
 // Opens a strip that has just been finished, once its last panel has had a moment to itself.
-pub action unveil(latest: News) {
+pub action unveil(strip: Strip) {
   restart if running
 
-  @news = latest
   await sleep(1200ms)
-  if desk.strip == latest.strip { @showing = latest.strip }
+  if desk.strip == strip { @showing = strip }
 }
 
 fn close() {
-  if @news_showing is not none { @news = none }
+  if @showing is some(strip) { collection.mark_read(strip) }
   @showing = none
 }
 
@@ -99,7 +92,7 @@ fn standing(strip: Strip) -> Text {
     return "This browser can't keep your strips, so save this one as a picture."
   }
 
-  if @news_showing?.is_discovery == true {
+  if collection.news_of(strip)?.earned_tick == true {
     "A new ending! This strip is on your shelf."
   } else {
     "This strip is on your shelf."
@@ -116,13 +109,15 @@ pub view Reader() {
 }
 
 view Heading(strip: Strip) {
+  live scenes_added = collection.news_of(strip)?.scenes_added
+
   <div class="heading">
     <div class="ending" role="img" aria-label={last_words(strip.ending)}>
       <Picture subject={:finale(strip.ending, hero_after(strip.panels()))} sharpness={3.0}/>
     </div>
     <div class="words">
       <p class="standing">{standing(strip)}</p>
-      if @news_showing?.scenes_added is some(count) and count > 0 and album.strips.has(strip) {
+      if @scenes_added is some(count) and count > 0 and album.strips.has(strip) {
         <p class="added">"It added {count.with_noun("scene", "scenes")} to your scrapbook."</p>
       }
       <h2>{strip.ending.title}</h2>

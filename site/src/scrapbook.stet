@@ -1,7 +1,7 @@
 // The scrapbook: every scene of every event, whether it's collected or missing.
 import icons { Icon }
 import widgets/dialog
-import ./album
+import ./collection
 import ./desk
 import ./picture { Picture }
 import ./reader
@@ -28,7 +28,7 @@ fn open() {
 pub fn close() { @is_open = false }
 
 fn tally(scenes: [Scene]) -> Text {
-  "{scenes.count(scene => album.clippings.has(scene))} of {scenes.size}"
+  "{scenes.count(scene => collection.clippings.has(scene))} of {scenes.size}"
 }
 
 fn turn_to(happening: Event) {
@@ -84,7 +84,7 @@ pub view Scrapbook() {
 }
 
 view Scrap(scene: Scene) {
-  live clipping = album.clippings.get(scene)
+  live clipping = collection.clippings.get(scene)
   live is_hunted = desk.hunted.scene == scene
   live hunting = if @is_hunted { "Keep hunting" } else { "Hunt it" }
 

@@ -7,9 +7,9 @@ with test_tabs
 
 fn shelved(tab: BrowserTab) -> List<Text> { tab.texts(css(".shelf .label")) }
 
-fn stamped(tab: BrowserTab) -> List<Text> { tab.texts(css(".advert:has(.stamp) .title")) }
+fn ticked(tab: BrowserTab) -> List<Text> { tab.texts(css(".advert:has(.tick) .title")) }
 
-test "a finished page is kept once, and stamps its ending in that issue alone" {
+test "a finished page is kept once, and ticks its ending in that issue alone" {
   tab = open_page(one_short(top_billing))
   expect shelved(tab) == [] and tab.texts(css(".margin h2")) == ["Endings 0 of 14"]
   for standing in ["A new ending! This strip is on your shelf.", "This strip is on your shelf."] {
@@ -20,10 +20,10 @@ test "a finished page is kept once, and stamps its ending in that issue alone" {
   }
 
   tab.reload()
-  expect shelved(tab) == ["Top Billing Issue 1"] and stamped(tab) == ["Top Billing"]
+  expect shelved(tab) == ["Top Billing Issue 1"] and ticked(tab) == ["Top Billing"]
   expect tab.texts(css(".margin h2")) == ["Endings 1 of 14"]
   tab.click("Next issue")
-  expect shelved(tab).size == 1 and stamped(tab) == []
+  expect shelved(tab).size == 1 and ticked(tab) == []
 }
 
 // Backward, Pip is soaked at the piano, catches a cold in the rain, and has already seen the
@@ -41,16 +41,16 @@ test "a strip can be read, removed and put back" {
   expect tab.texts(css("dialog h2")) == ["Top Billing"]
   tab.click("Close")
   tab.click("Remove Top Billing")
-  expect shelved(tab) == [] and stamped(tab) == []
+  expect shelved(tab) == [] and ticked(tab) == []
   tab.click("Put it back")
   expect shelved(tab) == ["Top Billing Issue 1"]
 }
 
-test "a friend's strip earns no stamp" {
+test "a friend's strip earns no tick" {
   tab = open_tab("/?strip=1-{top_billing}")
   expect tab.texts(css(".standing")) == ["A strip from issue 1. Can you find another ending?"]
   tab.click("Close")
-  expect shelved(tab) == [] and stamped(tab) == []
+  expect shelved(tab) == [] and ticked(tab) == []
 }
 
 test "damaged and repeated codes are passed over" {
@@ -159,7 +159,7 @@ test "a strip that found no room waits through a reload, and is saved by one tha
   make_room(tab)
   tab.reload()
   expect shelved(tab) == ["Top Billing Issue 1"] and not is_warned(tab, "Top Billing")
-  expect stamped(tab) == ["Top Billing"] and tab.texts(css(".opener b")) == ["16 of 87"]
+  expect ticked(tab) == ["Top Billing"] and tab.texts(css(".opener b")) == ["16 of 87"]
   expect shelved(open_tab("/")) == ["Top Billing Issue 1"]
 }
 

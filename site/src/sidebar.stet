@@ -1,5 +1,6 @@
 // What stands beside the page: the next thing to do, the tools, and how Pip is.
 import icons { Icon }
+import ./collection
 import ./desk
 import ./hunt
 import ./picture { Picture }
@@ -113,7 +114,7 @@ pub view PipCard() {
       // On a phone the panels are too small to read, so the latest one is shown large here.
       if desk.panels.last() is some(panel) {
         <div class="close-up">
-          <p class="new" class.collected={not desk.is_new(panel)}>"New scene"</p>
+          <p class="new" class.collected={not collection.is_new(panel)}>"New scene"</p>
           <Picture subject={:read(panel, facing_at(desk.drawn, @read_count - 1))} sharpness={3.0}/>
         </div>
       }
