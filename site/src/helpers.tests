@@ -130,3 +130,7 @@ pub fn hunt_scene(tab: BrowserTab, event: Str, place: Int) {
   open_scrapbook(tab)
   tab.click(css("{scrap(event, place)} .hunt"))
 }
+
+pub fn shelved(tab: BrowserTab) -> List<Text> { tab.texts(css(".shelf .label")) }
+
+pub fn ticked(tab: BrowserTab) -> List<Text> { tab.texts(css(".advert:has(.tick) .title")) }

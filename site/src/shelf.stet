@@ -1,5 +1,6 @@
 // The shelf of finished strips, below the page.
 import icons { Icon }
+import widgets/toasts
 import ./album
 import ./picture { Picture }
 import ./reader
@@ -7,6 +8,15 @@ import ./rules/strip { Strip }
 
 // Each strip is eighteen pictures, so a long shelf is painted a few at a time.
 const batch = 8
+
+action discard(strip: Strip) {
+  overlap if running
+
+  removal = album.remove(strip)
+  if await toasts.show_with_button("{strip.ending.title} is off the shelf.", "Put it back") {
+    album.put_back(removal)
+  }
+}
 
 pub view Shelf() {
   var shown = batch
@@ -41,7 +51,7 @@ view Kept(strip: Strip) {
       </span>
       <Picture subject={:ribbon(strip)} sharpness={0.5}/>
     </button>
-    <button aria-label="Remove {strip.ending.title}" on.click={album.discard(strip)}>
+    <button aria-label="Remove {strip.ending.title}" on.click={discard(strip)}>
       <Icon name={icons.trash_2}/>
     </button>
   </li>
