@@ -1,19 +1,15 @@
 // The dialog in which a strip is read, saved as a picture or shared.
-import browser
 import icons { Icon }
-import router
 import widgets/dialog
-import widgets/toasts
 import ./album
-import ./art/strips { sheet, sheet_size }
 import ./collection
 import ./desk
-import ./painter { paint }
 import ./picture { Picture }
 import ./rules/captions { caption, last_words }
 import ./rules/story { hero_after }
 import ./rules/strip { Strip }
 import ./scrapbook
+import ./sharing
 
 var showing: Strip? = none
 
@@ -35,47 +31,7 @@ fn close() {
   @showing = none
 }
 
-task open_shared_strip {
-  code = router.query("strip") else return
-  @showing = Strip.from_code(code)
-  if @showing is none {
-    toasts.show("That link isn't a finished strip.", kind: :warning)
-  }
-
-  // Otherwise every reload would open it again.
-  router.replace("?")
-}
-
-action copy_link(strip: Strip) {
-  skip if running
-
-  link = "{window.location.origin}{window.location.pathname}?strip={strip.code()}"
-  if await Clipboard.write(link) {
-    toasts.show("Link copied.")
-  } else {
-    toasts.show("This browser wouldn't copy it. The link is {link}", kind: :warning, duration: 0s)
-  }
-}
-
-const printed_columns = 6
-const printed_sharpness = 2
-
-fn download(strip: Strip) {
-  (width, height) = sheet_size(printed_columns)
-  canvas = document.create_element("canvas")
-  canvas.width = width * printed_sharpness
-  canvas.height = height * printed_sharpness
-  pen = canvas.get_context("2d") else panic("a new canvas has a 2D context")
-  pen.scale(printed_sharpness, printed_sharpness)
-  paint(pen, sheet(strip, printed_columns))
-
-  // An offscreen canvas encodes with a promise, which a test can wait for. `canvas.blob` waits
-  // until the browser is idle.
-  negative = OffscreenCanvas(canvas.width, canvas.height)
-  if negative.get_context("2d") is some(copier) { copier.draw_image(canvas, 0, 0) }
-  png = await negative.convert_to_blob(type: "image/png")
-  Files.download(File([png], "pip-{strip.code()}.png", type: "image/png"))
-}
+task open_linked_strip { @showing = sharing.take_linked_strip() }
 
 fn draw_another(strip: Strip) {
   desk.open_issue(strip.draft.issue)
@@ -125,10 +81,10 @@ view Heading(strip: Strip) {
         <button class="primary" on.click={draw_another(strip)}>
           <Icon name={icons.pencil}/>"Draw a new path"
         </button>
-        <button on.click={await download(strip)}>
+        <button on.click={await sharing.download(strip)}>
           <Icon name={icons.download}/>"Save as a picture"
         </button>
-        <button on.click={copy_link(strip)}><Icon name={icons.link}/>"Copy link"</button>
+        <button on.click={sharing.copy_link(strip)}><Icon name={icons.link}/>"Copy link"</button>
       </div>
     </div>
     <button class="close" aria-label="Close" autofocus on.click={close()}>
