@@ -27,6 +27,21 @@ test "a double click on a strip's cross leaves the trail" {
   expect tab.count(role(:dialog)) == 0 and trail_shown(tab) == top_billing
 }
 
+test "a double click on a scene's button doesn't reach the panel that's behind it" {
+  tab = open_page(one_short(top_billing))
+  tab.resize(1366, 768)
+  open_scrapbook(tab)
+  button = "Hunt it: Rain, scene 3"
+  expect tab.bounding_box(button).overlaps(tab.bounding_box(css(".board")))
+  tab.double_click(button)
+  expect tab.count(role(:dialog)) == 0 and trail_shown(tab) == one_short(top_billing)
+
+  // A later press in the same place is meant.
+  wait(1s)
+  tab.pointer_down()
+  expect trail_shown(tab) == "401237bfed"
+}
+
 // Clicks or taps a point of the window, whatever is there.
 fn press_at(tab: BrowserTab, x: F64, y: F64, by_finger: Bool) {
   top = css([".reader", ".scrapbook"].first_where(dialog => tab.count(css(dialog)) > 0) else "html")

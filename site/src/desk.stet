@@ -3,7 +3,6 @@ import page
 import extra/undo
 import ./album
 import ./collection
-import ./reader
 import ./rules/draft { Draft }
 import ./rules/endings { Ending }
 import ./rules/gestures { after_drag, after_press }
@@ -25,6 +24,9 @@ var draft = saved_draft(:tab) else saved_draft(:local) else Draft { issue: 1, tr
 pub var history = undo.History<Draft>.new()
 var chosen_ending: Ending? = none
 var chosen_scene: Scene? = none
+
+// A finished page that Undo or a reload brings back doesn't count.
+pub var times_finished = 0
 
 // The page's answer to the last thing that was done, which lasts until the next.
 pub type Remark = refused | hint(Hint) | no_way
@@ -81,7 +83,7 @@ fn change_to(next: Draft) {
 fn on_finishing(strip: Strip) {
   collection.note_news(strip)
   album.keep(strip)
-  reader.unveil(strip)
+  @times_finished += 1
 }
 
 fn redraw(trail: Trail) { change_to(Draft { issue: @issue_number, trail }) }

@@ -4,39 +4,16 @@ import widgets/dialog
 import ./album
 import ./collection
 import ./desk
+import ./dialogs
 import ./picture { Picture }
 import ./rules/captions { caption, last_words }
 import ./rules/story { hero_after }
 import ./rules/strip { Strip }
-import ./scrapbook
 import ./sharing
-
-var showing: Strip? = none
-
-pub fn open(strip: Strip) {
-  unveil.stop()
-  @showing = strip
-}
-
-// Opens a strip that has just been finished, once its last panel has had a moment to itself.
-pub action unveil(strip: Strip) {
-  restart if running
-
-  await sleep(1200ms)
-  if desk.strip == strip { @showing = strip }
-}
-
-fn close() {
-  if @showing is some(strip) { collection.mark_read(strip) }
-  @showing = none
-}
-
-task open_linked_strip { @showing = sharing.take_linked_strip() }
 
 fn draw_another(strip: Strip) {
   desk.open_issue(strip.draft.issue)
-  close()
-  scrapbook.close()
+  dialogs.close_both()
 }
 
 fn standing(strip: Strip) -> Text {
@@ -56,9 +33,9 @@ fn standing(strip: Strip) -> Text {
 }
 
 pub view Reader() {
-  strip = @showing else return
+  strip = dialogs.strip_showing else return
 
-  <dialog.Dialog class="reader" aria-label={strip.ending.title} on.close={close()}>
+  <dialog.Dialog class="reader" aria-label={strip.ending.title} on.close={dialogs.close_strip()}>
     <Heading strip={strip}/>
     <Frames strip={strip}/>
   </dialog.Dialog>
@@ -87,7 +64,7 @@ view Heading(strip: Strip) {
         <button on.click={sharing.copy_link(strip)}><Icon name={icons.link}/>"Copy link"</button>
       </div>
     </div>
-    <button class="close" aria-label="Close" autofocus on.click={close()}>
+    <button class="close" aria-label="Close" autofocus on.click={dialogs.close_strip()}>
       <Icon name={icons.x}/>
     </button>
   </div>

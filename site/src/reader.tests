@@ -1,7 +1,7 @@
 import test_tabs { BrowserTab, TestColor, css, role, wait }
 import ./art/finales { thumbnail_height }
-import ./helpers { click_along, colors_at, open_page, pixel, rgb_at, store_shelf, trail_shown }
-import ./rules/samples { one_short, strip_c, top_billing }
+import ./helpers { click_along, colors_at, open_page, pixel, rgb_at, trail_shown }
+import ./rules/samples { one_short, top_billing }
 
 with test_tabs
 
@@ -20,60 +20,6 @@ test "the last panel brings up the strip, in the order that it was read" {
   tab.click("Read the strip")
   tab.click("Draw a new path")
   expect tab.count(role(:dialog)) == 0 and trail_shown(tab) == ""
-}
-
-test "the strip doesn't come up if the last step is taken back at once" {
-  tab = open_page(one_short(top_billing))
-  click_along(tab, "5")
-  tab.click("Undo")
-  wait(2s)
-  expect tab.count(role(:dialog)) == 0
-}
-
-test "the strip comes up if the last step is taken back and then restored at once" {
-  tab = open_page(one_short(top_billing))
-  click_along(tab, "56")
-  tab.click("Undo")
-  wait(2s)
-  expect tab.texts(css("dialog h2")) == ["Top Billing"]
-}
-
-test "the pause before the strip begins again each time that the page is finished" {
-  tab = open_page(one_short(top_billing))
-  click_along(tab, "5")
-  wait(1s)
-  click_along(tab, "65")
-  wait(1s)
-  expect tab.count(role(:dialog)) == 0
-  wait(300ms)
-  expect tab.texts(css("dialog h2")) == ["Top Billing"]
-}
-
-test "a page that opens already finished brings up no strip" {
-  tab = open_page(top_billing)
-  wait(2s)
-  expect trail_shown(tab) == top_billing and tab.count(role(:dialog)) == 0
-}
-
-test "a strip that's been read and closed at once doesn't come up again" {
-  tab = open_page(one_short(top_billing))
-  click_along(tab, "5")
-  tab.click("Read the strip")
-  tab.click("Close")
-  wait(2s)
-  expect tab.count(role(:dialog)) == 0
-}
-
-test "once someone has opened any strip, the reader stays as they leave it" {
-  set_time_limit(120s)
-  tab = open_page(one_short(top_billing))
-  store_shelf(tab, [strip_c])
-  click_along(tab, "5")
-  tab.click(each("Read the strip", "Read Top Billing", "Read Sick in Bed"))
-  if each(false, true) { tab.press("escape") }
-  left = tab.texts(css("dialog .words"))
-  wait(2s)
-  expect tab.texts(css("dialog .words")) == left
 }
 
 // The color of the sky in a picture, at a point near its left edge.

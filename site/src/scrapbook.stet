@@ -3,29 +3,19 @@ import icons { Icon }
 import widgets/dialog
 import ./collection
 import ./desk
+import ./dialogs
 import ./picture { Picture }
-import ./reader
 import ./rules/arrivals { scene_clue }
 import ./rules/captions { caption }
 import ./rules/debuts { find_debuts }
 import ./rules/issue { IssueNumber }
 import ./rules/script { Event, Scene }
 
-var is_open = false
-
 live debuts = find_debuts()
 
 fn debut_of(scene: Scene) -> IssueNumber {
   @debuts.get(scene) else panic("every scene is in some issue")
 }
-
-fn open() {
-  // A strip that has just been finished mustn't come up over the scrapbook.
-  reader.unveil.stop()
-  @is_open = true
-}
-
-pub fn close() { @is_open = false }
 
 fn tally(scenes: [Scene]) -> Text {
   "{scenes.count(scene => collection.clippings.has(scene))} of {scenes.size}"
@@ -38,7 +28,7 @@ fn turn_to(happening: Event) {
 
 fn hunt(scene: Scene) {
   desk.hunt_scene(scene)
-  close()
+  dialogs.close_scrapbook()
 }
 
 fn hunt_elsewhere(scene: Scene) {
@@ -47,18 +37,18 @@ fn hunt_elsewhere(scene: Scene) {
 }
 
 pub view ScrapbookButton() {
-  <button class="opener" aria-haspopup="dialog" on.click={open()}>
+  <button class="opener" aria-haspopup="dialog" on.click={dialogs.show_scrapbook()}>
     <span>"Scrapbook"</span>" "<b>{tally(Scene.all)}</b>
   </button>
 }
 
 pub view Scrapbook() {
-  if not @is_open { return }
+  if not dialogs.is_scrapbook_showing { return }
 
-  <dialog.Dialog class="scrapbook" aria-label="Scrapbook" on.close={close()}>
+  <dialog.Dialog class="scrapbook" aria-label="Scrapbook" on.close={dialogs.close_scrapbook()}>
     <header>
       <h2>"Scrapbook "<small>{tally(Scene.all)}</small></h2>
-      <button aria-label="Close the scrapbook" autofocus on.click={close()}>
+      <button aria-label="Close the scrapbook" autofocus on.click={dialogs.close_scrapbook()}>
         <Icon name={icons.x}/>
       </button>
     </header>
@@ -93,7 +83,7 @@ view Scrap(scene: Scene) {
       <button
         class="plain clipping"
         aria-label="{caption(scene)} Read the strip."
-        on.click={reader.open(clipping.strip)}
+        on.click={dialogs.show_strip(clipping.strip)}
       >
         <Picture subject={:read(clipping.panel, :right)}/>
         <span class="source"><Icon name={icons.book_open}/>"Read the strip"</span>

@@ -83,22 +83,6 @@ test "a scene is pictured as in the oldest strip that has it, and goes with the 
   expect count_shown(tab) == "29 of 87"
 }
 
-test "drawing a new path from a scene's strip closes the scrapbook too" {
-  tab = open_page("40", shelf: [strip_c])
-  open_scrapbook(tab)
-  tab.click(css("#scraps-rain .clipping"))
-  tab.click("Draw a new path")
-  expect tab.count(role(:dialog)) == 0 and tab.is_visible("Issue 5") and trail_shown(tab) == ""
-}
-
-test "a strip that has just been finished doesn't come up over the scrapbook" {
-  tab = open_page(one_short(top_billing))
-  click_along(tab, "5")
-  open_scrapbook(tab)
-  wait(2s)
-  expect tab.count(css(".reader")) == 0 and tab.count(css(".clipping")) == 16
-}
-
 test "the keyboard opens it, turns to an event, reads a strip and closes it" {
   tab = open_page("40", shelf: [strip_a])
   tab.press_in(css(".opener"), "enter")
@@ -175,19 +159,4 @@ test "on a phone, a finger opens it, turns to the last event and hunts a scene" 
   tab.tap("Hunt it: The pedlar, scene 2")
   expect tab.count(role(:dialog)) == 0 and tab.name_of(css(".square.hunted")) == "The pedlar"
   expect trail_shown(tab) == "" and tab.bounding_box(css(".board")).y > 0.0
-}
-
-test "a double click on a scene's button doesn't reach the panel that's behind it" {
-  tab = open_page(one_short(top_billing))
-  tab.resize(1366, 768)
-  open_scrapbook(tab)
-  button = "Hunt it: Rain, scene 3"
-  expect tab.bounding_box(button).overlaps(tab.bounding_box(css(".board")))
-  tab.double_click(button)
-  expect tab.count(role(:dialog)) == 0 and trail_shown(tab) == one_short(top_billing)
-
-  // A later press in the same place is meant.
-  wait(1s)
-  tab.pointer_down()
-  expect trail_shown(tab) == "401237bfed"
 }

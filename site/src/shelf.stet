@@ -2,8 +2,8 @@
 import icons { Icon }
 import widgets/toasts
 import ./album
+import ./dialogs
 import ./picture { Picture }
-import ./reader
 import ./rules/strip { Strip }
 
 // Each strip is eighteen pictures, so a long shelf is painted a few at a time.
@@ -44,7 +44,7 @@ view Kept(strip: Strip) {
     <button
       class="plain ribbon"
       aria-label="Read {strip.ending.title}"
-      on.click={reader.open(strip)}
+      on.click={dialogs.show_strip(strip)}
     >
       <span class="label">
         <b>{strip.ending.title}</b>" "<small>"Issue {strip.draft.issue}"</small>

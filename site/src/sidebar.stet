@@ -2,9 +2,9 @@
 import icons { Icon }
 import ./collection
 import ./desk
+import ./dialogs
 import ./hunt
 import ./picture { Picture }
-import ./reader
 import ./rules/facing { facing_at }
 import ./rules/issue { IssueNumber }
 import ./rules/margin { Hint }
@@ -109,7 +109,7 @@ pub view PipCard() {
   <section class="pip" aria-label="Pip">
     if desk.strip is some(strip) {
       <div class="finale"><Picture subject={:finale(strip.ending, @pip)} sharpness={3.0}/></div>
-      <button class="primary" on.click={reader.open(strip)}>"Read the strip"</button>
+      <button class="primary" on.click={dialogs.show_strip(strip)}>"Read the strip"</button>
     } else {
       // On a phone the panels are too small to read, so the latest one is shown large here.
       if desk.panels.last() is some(panel) {
