@@ -107,13 +107,12 @@ pub fn take_back() {
   @history.undo(edit @draft)
 }
 
-// Choosing the ending that's already hunted calls the hunt off.
-pub fn hunt(ending: Ending) {
+// With either of these, none calls that hunt off and leaves the other.
+pub fn hunt_ending(ending: Ending?) {
   @remark = none
-  @chosen_ending = if @hunted.ending == ending { none } else { ending }
+  @chosen_ending = ending
 }
 
-// Choosing none calls the hunt off.
 pub fn hunt_scene(scene: Scene?) {
   @remark = none
   @chosen_scene = scene

@@ -26,14 +26,14 @@ fn turn_to(happening: Event) {
   Window.scroll_to("scraps-{happening.name}")
 }
 
-fn hunt(scene: Scene) {
+fn close_and_hunt(scene: Scene) {
   desk.hunt_scene(scene)
   dialogs.close_scrapbook()
 }
 
 fn hunt_elsewhere(scene: Scene) {
   desk.open_issue(debut_of(scene))
-  hunt(scene)
+  close_and_hunt(scene)
 }
 
 pub view ScrapbookButton() {
@@ -95,7 +95,11 @@ view Scrap(scene: Scene) {
     }
     <p class="arrival">{scene_clue(scene)}</p>
     if desk.margin.has_scene(scene) {
-      <button class="hunt" aria-label="{@hunting}: {scene.title()}" on.click={hunt(scene)}>
+      <button
+        class="hunt"
+        aria-label="{@hunting}: {scene.title()}"
+        on.click={close_and_hunt(scene)}
+      >
         <Icon name={icons.search}/>{@hunting}
       </button>
     } else {

@@ -7,7 +7,6 @@ import ./hunt
 import ./picture { Picture }
 import ./rules/facing { facing_at }
 import ./rules/issue { IssueNumber }
-import ./rules/margin { Hint }
 import ./rules/reasons { reason }
 import ./rules/story { hero_after }
 import ./rules/trail { cell_count }
@@ -18,7 +17,7 @@ live is_stranded = desk.sound_steps < @read_count
 fn prompt() -> Text {
   match desk.remark {
     some(:refused) => "Pick a panel that shares an edge with panel {@read_count}."
-    some(:hint(hint)) => advice(hint)
+    some(:hint(hint)) => hunt.advice(hint)
     some(:no_way) => hunt.no_way
     none => progress()
   }
@@ -35,24 +34,6 @@ fn progress() -> Text {
   }
 
   "{@read_count} of {cell_count} panels read. Where next?"
-}
-
-fn advice(hint: Hint) -> Text {
-  goal = match (desk.hunted.scene, desk.hunted.ending) {
-    (none, none) => "To finish"
-    (none, some(ending)) => "For {ending.title}"
-    (some(_), none) => "For the scene"
-    (some(_), some(ending)) => "For the scene and {ending.title}"
-  }
-
-  match hint {
-    :step_to(cell) => "{goal}, try {desk.margin.issue.event_at(cell).title.lower_ascii()}."
-    :back_up(0) => "{goal}, start over from another panel."
-    :back_up(keep) => "{goal}, go back to panel {keep}."
-    :arrived if desk.hunted.scene is not none =>
-      "You made it! Pick another scene in the scrapbook to hunt."
-    :arrived => "You made it! Pick another ending in the margin to hunt."
-  }
 }
 
 pub view IssuePicker() {
