@@ -9,9 +9,7 @@ fn rivals(scene: Scene) -> List<Cue> {
       == (scene.cue.fits(pip) and every cue in result { not cue.fits(pip) })
   }
 
-  Scene.all
-    .filter(other => other.event == scene.event and Int(other) < Int(scene))
-    .map(other => other.cue)
+  scene.event.scenes().filter(other => Int(other) < Int(scene)).map(other => other.cue)
 }
 
 const injuries: List<Thing> = Thing.all.filter(thing => thing.kind == :injury)

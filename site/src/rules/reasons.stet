@@ -1,6 +1,6 @@
 // Tells the reader why a panel came out as it did.
 import ./hero { Thing }
-import ./script { Event, Scene }
+import ./script { Event }
 import ./story { Panel }
 
 // The reason for the last of these panels.
@@ -19,10 +19,8 @@ pub fn reason(panels: [Panel]) -> Text? {
 
 // One thing that would have brought on another scene, as a nudge for the next reading.
 fn what_if(event: Event) -> Text {
-  for scene in Scene.all {
-    if scene.event == event and scene.cue is :has(thing) {
-      return " The {thing.label} would have changed it."
-    }
+  for scene in event.scenes() {
+    if scene.cue is :has(thing) { return " The {thing.label} would have changed it." }
   }
 
   ""

@@ -1,6 +1,6 @@
 import ./hero { Hero }
 import ./issue { Issue }
-import ./script { scene_for }
+import ./script { Scene, scene_for }
 import ./story { tell }
 import ./tours { all_tours }
 
