@@ -143,7 +143,7 @@ These are only tested, too:
 - The script tells the intended stories, every scene can be seen, and every caption fits.
 - Every issue has at least eight endings, and the first has them all.
 - In the first twenty issues, an ending only comes of following its clue, and each way of following
-  a clue earns what the ending calls for more often than not. rules/clues.tests says by hand what
+  a clue earns what the ending calls for more often than not. rules/ending_clues.tests says by hand what
   each clue's words mean.
 - The reason that's given for a panel, the counts of ways, Undo, the focus, the shelf and its ticks,
   two tabs at once, links, saved pictures, and the layout from a phone either way up to a laptop.

@@ -8,7 +8,8 @@ limits site
   // look at the clock or read what's saved.
   only site/src/album, site/src/app, site/src/board, site/src/collection, site/src/desk, site/src/dialogs, site/src/double_press, site/src/hand, site/src/hunt, site/src/painter, site/src/picture, site/src/reader, site/src/scrapbook, site/src/sharing, site/src/shelf, site/src/sidebar may use ports
 
-  // Only the views and their controls see the whole trail, so a panel's drawing can't look ahead along it.
+  // Only the views and their controls see the whole trail, so a panel's drawing can't look ahead
+  // along it.
   only site/src/app, site/src/board, site/src/dialogs, site/src/hand, site/src/hunt, site/src/reader, site/src/scrapbook, site/src/sidebar may use site/src/desk.stet
   only site/src/reader, site/src/scrapbook, site/src/shelf, site/src/sidebar may use site/src/dialogs.stet
 

@@ -3,9 +3,10 @@ import icons { Icon }
 import ./collection
 import ./desk
 import ./picture { Picture }
-import ./rules/arrivals { scene_clue }
-import ./rules/endings { Ending, clue }
+import ./rules/ending_clues { ending_clue }
+import ./rules/endings { Ending }
 import ./rules/margin { Hint }
+import ./rules/scene_clues { scene_clue }
 import ./rules/script { Scene }
 import ./rules/trail { Trail }
 
@@ -105,7 +106,7 @@ pub view Clue() {
         <span class="for-scene"><b>"{scene.title()}: "</b>{scene_clue(scene)}" "</span>
       }
       if @quarry is :ending(ending) | :both(_, ending) {
-        <span><b>"{ending.title}: "</b>{clue(ending)}" "</span>
+        <span><b>"{ending.title}: "</b>{ending_clue(ending)}" "</span>
       }
       if @quarry is :nothing {
         "Pick an ending to hunt. They fade as your path rules them out, and if a story fits two, the one listed first wins."

@@ -5,10 +5,10 @@ import ./collection
 import ./desk
 import ./dialogs
 import ./picture { Picture }
-import ./rules/arrivals { scene_clue }
 import ./rules/captions { caption }
 import ./rules/debuts { find_debuts }
 import ./rules/issue { IssueNumber }
+import ./rules/scene_clues { scene_clue }
 import ./rules/script { Event, Scene }
 
 live debuts = find_debuts()

@@ -1,3 +1,4 @@
+import ./ending_clues { ending_clue }
 import ./hero { Thing }
 import ./samples { strip_c, strip_of }
 import ./story
@@ -26,5 +27,5 @@ test "a day that ends with both a bright idea and a cold ends in bed" {
 test "the frog is an animal, and wins no fame at the piano" {
   kept = strip_of("4-a6598401237bfedc")
   expect kept.panels().any(panel => panel.scene.event == :piano and panel.arriving.has(:frog))
-  expect kept.ending == :home and not clue(:stardom).contains("an animal")
+  expect kept.ending == :home and not ending_clue(:stardom).contains("an animal")
 }

@@ -1,5 +1,4 @@
 // Tries each clue as a player would read it. A clue that's reworded has to be read afresh here.
-import ./endings { Ending, clue }
 import ./hero { Thing }
 import ./issue { Issue }
 import ./script { Cue, Event, Scene }
@@ -67,7 +66,7 @@ test "an ending is only had by following its clue, and each way of following it 
     List.filled_by(20, at => Issue(at + 1)).flat_map(page => tours.map(tour => page.read(tour)))
   var misleading = List<Text>()
   for ending in Ending.all {
-    ways = ways_to_follow(clue(ending))
+    ways = ways_to_follow(ending_clue(ending))
     var tried = List.filled(ways.size, 0), worked = List.filled(ways.size, 0)
     for panels in stories {
       followed = ways.map(way => way.all(deed => deed.is_done(panels)))
