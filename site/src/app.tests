@@ -1,8 +1,27 @@
-import test_tabs { BrowserTab, css, open_tab }
-import ./helpers { hunt_scene, open_page }
+import test_tabs { BrowserTab, css, open_tab, wait }
+import ./helpers { hunt_scene, open_page, square, trail_shown }
 import ./rules/samples { one_short, top_billing }
 
 with test_tabs
+
+test "README.md's first page ends in Top Billing, and its link opens the same strip" {
+  tab = open_tab("/")
+  tab.set_frame_rate(2)
+  for panel in ["The butcher", "A dog"] { tab.click(panel) }
+  expect tab.name_of(square(0)) == "2. A dog: One sausage buys a friend for life."
+  for panel in [
+    "The pedlar", "A cat up a tree", "A gust of wind", "A banana peel", "Rain", "A dropped key",
+    "A thief", "A piano", "The doctor", "A wishing well", "A kiss", "The constable", "Bees",
+    "A rose garden",
+  ] {
+    tab.click(panel)
+  }
+
+  wait(2s)
+  expect tab.texts(css(".reader h2")) == ["Top Billing"] and trail_shown(tab) == "401237bfedc89a65"
+  expect open_tab("/?strip=1-401237bfedc89a65").texts(css(".frames li"))
+    == tab.texts(css(".frames li"))
+}
 
 test "the page fits across a phone, a tablet and a laptop" {
   tab = open_page(one_short(top_billing))
